@@ -1,0 +1,43 @@
+# Notes
+
+## Open questions
+The brief leaves these open. Each has the answer that the app gives today.
+
+- **What is a check-in?** A watcher writing a note on a promise, or marking it. Nothing that the promise's author does counts.
+- **How long has a new link gone without one?** Both of a newcomer's links count from their admission, so that newcomers don't all land in one spot. When someone leaves, the person whom they watched keeps the time that they've already waited.
+- **May a watcher read old promises?** Only those that they marked themselves. The brief hands on "any open promise", so a new watcher doesn't get someone's past.
+- **What happens to a leaver's own open promise?** It stays open, and only they can read it. If they come back, their new watcher gets it.
+- **Should an organizer who is in the ring be able to remove people?** They can, since someone who has vanished won't leave by themselves. By removing the person that they watch, they inherit the next, as any watcher would. Everyone in the ring can see that.
+
+## Rules that always hold
+### Who may do what
+- **A visitor** can create an account and sign in, and sees nothing of the club.
+- **Someone outside the ring** can ask for a place, take that back, and read their own old promises. They can't see who is in the ring.
+- **A member of the ring** sees who watches whom, and how long each link has been quiet. They make promises, check in on the one person that they watch, and can leave at any time.
+- **An organizer** sees the ring and who is waiting, admits or declines them, removes members, and sets the club's time zone. They needn't be in the ring.
+- **An admin** is an organizer who also gives out roles.
+
+### The ring
+- With two or more members there is exactly one ring: everyone watches one person, is watched by one, and can be reached from anyone else by following the links.
+- Nobody watches themselves, even if neighbors leave at the same moment. Someone who is alone has no watcher.
+- Only an organizer admits someone, and only someone who has asked.
+- A newcomer goes into the link that has gone longest without a check-in. Nobody chooses the place, and no other link changes.
+- Only you or an organizer can take you out of the ring.
+- When someone leaves, their watcher inherits the person that they were watching, with any open promise. No other link changes.
+
+### Promises
+- A promise can be read only by its author and their current watcher. That covers its notes and its mark, and organizers are no exception.
+- Nobody has two promises for one week.
+- Only its author writes, rewords or withdraws a promise, or says how it went.
+- A promise can't be reworded or withdrawn once a watcher has checked in on it, or once its week is over.
+- Only the author's current watcher marks a promise, so nobody marks their own.
+- A promise isn't marked before its week begins. It isn't marked missed before its week is over, unless its author says that they missed it.
+- A marked promise never changes.
+- Nobody writes a note in someone else's name, or changes one that was sent.
+
+## Other rules that you'd notice
+- A week runs from Monday to Sunday in the club's time zone, which is UTC until an organizer sets it. Changing the zone doesn't move the deadline of a promise that's already made.
+- You can promise for this week or the next. An unmarked promise stays open, and doesn't stop you from making another.
+- If links have been quiet equally long, a newcomer goes into the one that the ring's screen lists first.
+- Disabling an account takes that person out of the ring, or off the waiting list.
+- Someone who has left, or was removed or declined, can ask again.
