@@ -1,0 +1,13 @@
+// The first screen, which depends on whether the user is in the ring.
+import ../../src/account
+import ./doorstep { AskForPlace, Waiting }
+import ./shell { Shell }
+
+view HomeScreen() at "/" in Shell {
+  live me = await Server.account.me()
+
+  match @me.standing {
+    :outside => <AskForPlace/>
+    :waiting => <Waiting/>
+  }
+}
