@@ -3,6 +3,7 @@
 import server/members
 import server/saved_state
 import server/store
+import ./ring { Ring }
 import ./roles { Role }
 
 // A form shows the message that follows each `where`.
@@ -18,6 +19,7 @@ pub type State {
   // By user id. Show these to others, and not email addresses.
   pub names: store.Table<Text, UserName> = store.Table(),
   pub requests: store.Table<Text, Request> = store.Table(),  // by user id
+  pub ring: Ring = Ring {},
 }
 
 pub State is store.Tables
@@ -43,7 +45,7 @@ pub State is saved_state.Stored {
   // This runs after every change, whichever mutation, job or sign-up made it. If a rule is broken,
   // nothing is saved.
   fn rules(before: State, after: State, edit tx: saved_state.Tx) {
-    State { names, requests } = after
+    State { names, requests, ring: _ } = after
     is_organizer = tx.role >= Role.organizer.rank()
 
     only_own_name = names.all_changes(before.names, (id, _, _) => id == tx.user_id)

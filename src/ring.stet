@@ -1,0 +1,160 @@
+// The ring, as a plain value that knows nothing of accounts or promises.
+//
+// It's one list of seats, in which each member watches the next, and the last watches the first.
+// There are no links to keep in step, so there's no way to write down two rings or a loose end.
+
+// `quiet_since` belongs to the link that leads to this member. It's when their watcher last checked
+// in, or when an admission made that link.
+pub data Seat { member: Text, quiet_since: Moment }
+
+pub data Ring { seats: List<Seat> = [] } where has_no_repeats(@seats)
+
+fn has_no_repeats(seats: [Seat]) -> Bool {
+  claim result == every j in 0..seats.size {
+    every i in 0..j { seats[i].member != seats[j].member }
+  }
+
+  for j in 0..seats.size {
+    for i in 0..j {
+      if seats[i].member == seats[j].member { return false }
+    }
+  }
+
+  true
+}
+
+// ## Who watches whom
+
+fn Ring.position(self, member: Str) -> Int? {
+  claim if result is some(at) { 0 <= at < @seats.size and @seats[at].member == member }
+  claim every at in 0..@seats.size {
+    if @seats[at].member == member { result == at }
+  }
+
+  @seats.find_where(seat => seat.member == member)
+}
+
+pub fn Ring.has(self, member: Str) -> Bool { @position(member) is not none }
+
+// Both of these are none for someone who is alone in the ring, or isn't in it.
+pub fn Ring.watched_by(self, member: Str) -> Text? {
+  at = try @position(member)
+  if @seats.size < 2 { return none }
+  @seats[if at == @seats.size - 1 { 0 } else { at + 1 }].member
+}
+
+pub fn Ring.watcher_of(self, member: Str) -> Text? {
+  at = try @position(member)
+  if @seats.size < 2 { return none }
+  @seats[if at == 0 { @seats.size - 1 } else { at - 1 }].member
+}
+
+pub fn Ring.quiet_since(self, member: Str) -> Moment? { @seats[try @position(member)].quiet_since }
+
+// Returns the member who has gone longest without a check-in. In a tie, that's the first of them.
+pub fn Ring.most_overlooked(self) -> Text? {
+  claim (result is none) == @seats.is_empty()
+  claim if result is some(member) {
+    @quiet_since(member) is some(since) and every seat in @seats { since <= seat.quiet_since }
+  }
+
+  @seats.min_by(seat => seat.quiet_since)?.member
+}
+
+// ## Changes
+
+pub fn Ring.admit(edit self, newcomer: Str, now: Moment) {
+  require not @has(newcomer)
+
+  claim every member: Text {
+    @has(member) == (member == newcomer or (old self).has(member))
+  }
+
+  // The newcomer splits the quietest link, or pairs up with someone who was alone. Everyone else
+  // keeps their watcher.
+  claim if (old self).most_overlooked() is some(overlooked) {
+    @watcher_of(overlooked) == newcomer
+      and @watcher_of(newcomer) == ((old self).watcher_of(overlooked) else overlooked)
+  }
+
+  claim every member: Text {
+    if member != newcomer and (old self).most_overlooked() != member {
+      @watcher_of(member) == (old self).watcher_of(member)
+    }
+  }
+
+  var seats = @seats, at = 0
+  if @most_overlooked() is some(overlooked) {
+    at = @position(overlooked) else never
+    seats[at].quiet_since = now
+  }
+
+  seats.insert(at, Seat { member: newcomer, quiet_since: now })
+  @seats = seats
+}
+
+pub fn Ring.remove(edit self, leaver: Str) {
+  claim every member: Text {
+    @has(member) == (member != leaver and (old self).has(member))
+  }
+
+  // The leaver's watcher inherits the person that they watched, and nobody else's watcher changes.
+  claim every member: Text {
+    if @has(member) and @seats.size >= 2 {
+      if (old self).watcher_of(member) == leaver {
+        @watcher_of(member) == (old self).watcher_of(leaver)
+      } else {
+        @watcher_of(member) == (old self).watcher_of(member)
+      }
+    }
+  }
+
+  at = @position(leaver) else return
+  var seats = @seats
+  _ = seats.remove(at)
+  @seats = seats
+}
+
+// Records that this member's watcher has just checked in on them.
+pub fn Ring.check_in_on(edit self, member: Str, now: Moment) {
+  claim every other: Text {
+    @has(other) == (old self).has(other) and @watcher_of(other) == (old self).watcher_of(other)
+  }
+
+  at = @position(member) else return
+  var seats = @seats
+  seats[at].quiet_since = now
+  @seats = seats
+}
+
+// ## What's true of every ring
+
+pub proof fn nobody_watches_themselves(ring: Ring, member: Text) {
+  claim ring.watched_by(member) != member and ring.watcher_of(member) != member
+}
+
+pub proof fn everyone_watches_and_is_watched(ring: Ring, member: Text) {
+  require ring.seats.size >= 2 and ring.has(member)
+
+  claim ring.watched_by(member) is some(watched) and ring.watcher_of(watched) == member
+  claim ring.watcher_of(member) is some(watcher) and ring.watched_by(watcher) == member
+}
+
+// Following the links from any member leads to any other, so there's no second ring.
+pub proof fn there_is_one_ring(ring: Ring, start: Text, goal: Text) {
+  require ring.has(start) and ring.has(goal)
+  claim leads_to(ring, start, goal, distance(ring, start, goal))
+  decreases distance(ring, start, goal)
+
+  if start != goal and ring.watched_by(start) is some(next) { there_is_one_ring(ring, next, goal) }
+}
+
+spec fn leads_to(ring: Ring, start: Str, goal: Str, steps: Int) -> Bool {
+  if steps <= 0 { return start == goal }
+  ring.watched_by(start) is some(next) and leads_to(ring, next, goal, steps - 1)
+}
+
+spec fn distance(ring: Ring, start: Str, goal: Str) -> Int {
+  gap = (ring.position(goal) else 0) - (ring.position(start) else 0)
+  if gap < 0 { gap + ring.seats.size } else { gap }
+}

@@ -1,0 +1,45 @@
+fn on_day(day: Int) -> Moment { Moment.epoch() + 24h * day }
+
+// Makes a ring from each member's name, and the day on which they were last checked in on.
+fn ring_of(seats: [(Str, Int)]) -> Ring {
+  Ring { seats: seats.map(((member, day)) => Seat { member, quiet_since: on_day(day) }) }
+}
+
+test "the first member has no watcher, and the second makes a pair" {
+  var ring = Ring {}
+  ring.admit("ann", on_day(1))
+  expect ring.watcher_of("ann") is none and ring.watched_by("ann") is none
+  ring.admit("bo", on_day(5))
+  expect ring.watcher_of("ann") == "bo" and ring.watched_by("ann") == "bo"
+  expect ring.quiet_since("ann") == on_day(5)
+}
+
+test "a newcomer splits the quietest link, and both halves start afresh" {
+  var ring = ring_of([("ann", 3), ("bo", 1), ("cy", 2)])
+  ring.admit("di", on_day(9))
+  expect ring == ring_of([("ann", 3), ("di", 9), ("bo", 9), ("cy", 2)])
+}
+
+test "of links that are equally quiet, the first is split" {
+  expect ring_of([("ann", 3), ("bo", 1), ("cy", 1)]).most_overlooked() == "bo"
+}
+
+test "a check-in freshens just one link" {
+  var ring = ring_of([("ann", 3), ("bo", 1), ("cy", 2)])
+  ring.check_in_on("bo", on_day(4))
+  expect ring == ring_of([("ann", 3), ("bo", 4), ("cy", 2)])
+}
+
+test "someone whose watcher leaves keeps the time that they've waited" {
+  var ring = ring_of([("ann", 3), ("bo", 8), ("cy", 2)])
+  ring.remove("bo")
+  expect ring.watcher_of("cy") == "ann" and ring.quiet_since("cy") == on_day(2)
+}
+
+test "neighbors can leave in either order" {
+  var ring = ring_of([("ann", 1), ("bo", 2), ("cy", 3), ("di", 4)])
+  (first, second) = each(("di", "ann"), ("ann", "di"))
+  ring.remove(first)
+  ring.remove(second)
+  expect ring.watcher_of("bo") == "cy" and ring.watcher_of("cy") == "bo"
+}
