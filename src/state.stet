@@ -4,6 +4,7 @@ import server/members
 import server/saved_state
 import server/store
 import ./ring { Ring }
+import ./ring_rules
 import ./roles { Role }
 
 // A form shows the message that follows each `where`.
@@ -45,7 +46,7 @@ pub State is saved_state.Stored {
   // This runs after every change, whichever mutation, job or sign-up made it. If a rule is broken,
   // nothing is saved.
   fn rules(before: State, after: State, edit tx: saved_state.Tx) {
-    State { names, requests, ring: _ } = after
+    State { names, requests, ring } = after
     is_organizer = tx.role >= Role.organizer.rank()
 
     only_own_name = names.all_changes(before.names, (id, _, _) => id == tx.user_id)
@@ -57,5 +58,24 @@ pub State is saved_state.Stored {
 
     kept_requests = tx.keeps_rule("nobody asks for a place in another's name", only_own_request)
     proved require kept_requests
+
+    was_admitted = ring_rules.every_newcomer(before.ring, ring, id => {
+      is_organizer and before.requests.has(id)
+    })
+
+    kept_admission = tx.keeps_rule("a newcomer has asked, and an organizer agreed", was_admitted)
+    proved require kept_admission
+
+    is_well_placed = ring_rules.splits_quietest_link(before.ring, ring)
+    kept_placement = tx.keeps_rule("a newcomer goes into the quietest link", is_well_placed)
+    proved require kept_placement
+
+    may_leave = ring_rules.every_leaver(before.ring, ring, id => id == tx.user_id or is_organizer)
+    kept_leaving = tx.keeps_rule("only an organizer can remove someone else", may_leave)
+    proved require kept_leaving
+
+    is_in_order = ring_rules.is_not_reordered(before.ring, ring)
+    kept_order = tx.keeps_rule("a watcher changes only as people come and go", is_in_order)
+    proved require kept_order
   }
 }

@@ -1,13 +1,20 @@
 // These tests break each rule in `State.rules` on purpose. The mutations never do, so nothing else
 // would notice if a rule were weakened or removed.
+import ./ring { Seat }
 
 const organizer = Role.organizer.rank()
 const request = Request { greeting: "", asked_at: Moment.epoch() }
 
-// Returns whether the rules let `user_id` make this edit, starting from a State in which Di is
-// waiting.
+fn ring_of(members: Str) -> Ring {
+  Ring {
+    seats: members.split(' ').list().map(member => Seat { member, quiet_since: Moment.epoch() }),
+  }
+}
+
+// Returns whether the rules let `user_id` make this edit, starting from a State in which Ann, Bo
+// and Cy are in the ring, and Di is waiting.
 fn is_allowed(user_id: Str, role: Int = 0, make_edit: fn(edit State)) -> Bool {
-  var before = State {}
+  var before = State { ring: ring_of("ann bo cy") }
   before.requests.insert("di", request)
   var after = copy before, tx = saved_state.fake_tx(user_id, Moment.epoch(), role)
   make_edit(edit after)
@@ -26,4 +33,27 @@ test "nobody asks for a place in another's name" {
   expect not is_allowed("bo", each(0, organizer), current => current.requests.put("ed", request))
   expect not is_allowed("bo", current => current.requests.remove("di"))
   expect is_allowed("bo", organizer, current => current.requests.remove("di"))
+}
+
+fn may_seat(user_id: Str, role: Int, members: Str) -> Bool {
+  is_allowed(user_id, role, current => { current.ring = ring_of(members) })
+}
+
+test "a newcomer has asked, and an organizer agreed" {
+  expect may_seat("olive", organizer, "di ann bo cy")
+  expect not may_seat(each("ann", "di"), 0, "di ann bo cy")
+  expect not may_seat("olive", organizer, "ed ann bo cy")
+}
+
+test "a newcomer goes into the quietest link" {
+  expect not may_seat("olive", organizer, "ann di bo cy")
+}
+
+test "only an organizer can remove someone else" {
+  expect may_seat("bo", 0, "ann cy") and may_seat("olive", organizer, "ann cy")
+  expect not may_seat("ann", 0, "ann cy")
+}
+
+test "a watcher changes only as people come and go" {
+  expect not may_seat("ann", organizer, "ann cy bo")
 }

@@ -1,7 +1,11 @@
+import tasks
 import test_tabs { open_tab }
 import server/scenarios { anonymous }
-import ./account { join_by_form }
+import ./account { join_by_form, signed_in }
+import ./helpers { asking, links, seated, trio }
 import ./main { play }
+import ./people { invited }
+import ./circle
 
 test "someone creates an account, and asks for a place" with scenarios, test_tabs {
   play(() => {
@@ -19,5 +23,60 @@ test "someone creates an account, and asks for a place" with scenarios, test_tab
 test "a visitor can't ask for a place" with scenarios {
   play(() => {
     expect anonymous().send(Server.waiting.ask("")) fails e and e.kind is :signed_out
+  })
+}
+
+test "each newcomer goes into the link that has been quiet for longest" with scenarios {
+  play(() => {
+    _ = trio()
+    expect links() == "Ann>Bo Bo>Cy Cy>Ann"
+
+    // Ann's admission renewed both of her links, which leaves Bo's to Cy as the oldest.
+    placement = signed_in("admin").send(Server.waiting.admit(asking("Di").id))
+    expect placement == Placement { watcher: "Bo", watched: "Cy" }
+    expect links() == "Ann>Bo Bo>Di Cy>Ann Di>Cy"
+  })
+}
+
+test "only an organizer sees who is waiting, or answers them" with scenarios {
+  play(() => {
+    (ann, di) = (seated("Ann"), asking("Di"))
+    for caller in [ann, copy di.client] {
+      expect caller.send(Server.waiting.list()) fails e and e.kind is :forbidden
+      expect caller.send(Server.waiting.admit(di.id)) fails e and e.kind is :forbidden
+      expect caller.send(Server.waiting.decline(di.id)) fails e and e.kind is :forbidden
+    }
+
+    expect di.client.send(Server.circle.members()) fails e and e.kind is :forbidden
+  })
+}
+
+test "a request that was taken back or declined can't be admitted" with scenarios {
+  play(() => {
+    (admin, di, ed) = (signed_in("admin"), asking("Di"), asking("Ed"))
+    di.client.send(Server.waiting.take_back())
+    admin.send(Server.waiting.decline(ed.id))
+    for id in [di.id, ed.id] {
+      expect admin.send(Server.waiting.admit(id)) fails e
+        and e.message == "They're no longer waiting for a place."
+    }
+  })
+}
+
+test "two organizers who admit someone at once give them one seat" with scenarios {
+  play(() => {
+    (_, di) = (seated("Ann"), asking("Di"))
+    organizers = [signed_in("admin"), invited("olive", :organizer).0]
+    simulate(only: [], () => {
+      replies = tasks.map_index(2, i => organizers[i].post_call(Server.waiting.admit(di.id)))
+      expect replies.count(reply => reply.status() == 200) == 1
+      expect replies.count(reply => reply.contains("already been admitted")) == 1
+    })
+
+    expect links() == "Ann>Di Di>Ann"
+    expect di.client.send(Server.waiting.ask("")) fails e
+      and e.message == "You're already in the ring."
+    expect di.client.send(Server.waiting.take_back()) fails e
+      and e.message.contains("already been admitted")
   })
 }

@@ -9,5 +9,6 @@ view HomeScreen() at "/" in Shell {
   match @me.standing {
     :outside => <AskForPlace/>
     :waiting => <Waiting/>
+    :seated => <h1>"You're in the ring"</h1>
   }
 }

@@ -1,0 +1,29 @@
+// The ring as its members see it.
+import server/backend { User }
+import ./access
+import ./account { name_of }
+import ./state { State }
+
+// One member, and the link that leads to them from their watcher.
+pub data Member {
+  key id: Text,
+  name: Text,
+  is_me: Bool,
+  watcher: Text?,
+  quiet_since: Moment,
+  is_most_overlooked: Bool,
+}
+
+// Each member watches the next, and the last watches the first.
+export query members(user: User, db: State) -> List<Member> {
+  ring = access.whole_ring(db, user)
+  overlooked = ring.most_overlooked()
+  ring.seats.map(seat => Member {
+    id: seat.member,
+    name: name_of(db, seat.member),
+    is_me: seat.member == user.id,
+    watcher: ring.watcher_of(seat.member).map(id => name_of(db, id)),
+    quiet_since: seat.quiet_since,
+    is_most_overlooked: overlooked == seat.member,
+  })
+}

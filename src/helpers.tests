@@ -1,0 +1,35 @@
+// What the scenes share.
+import server/scenarios { TestClient, wait }
+import ./account { joined, signed_in }
+import ./circle
+import ./people { id_of }
+import ./waiting
+
+pub data Player { client: TestClient, id: Text }
+
+// Creates someone's account, and has them ask for a place.
+pub fn asking(name: Str) -> Player {
+  client = joined(name)
+  client.send(Server.waiting.ask("I'm {name}."))
+  Player { client, id: id_of(signed_in("admin"), name) }
+}
+
+// Returns a new member of the ring. It waits, so that no two admissions are at the same moment.
+pub fn seated(name: Str) -> TestClient {
+  newcomer = asking(name)
+  _ = signed_in("admin").send(Server.waiting.admit(newcomer.id))
+  wait(1s)
+  newcomer.client
+}
+
+// Returns Ann, Bo and Cy. Ann watches Bo, who watches Cy, who watches Ann.
+pub fn trio() -> (TestClient, TestClient, TestClient) {
+  (cy, bo, ann) = (seated("Cy"), seated("Bo"), seated("Ann"))
+  (ann, bo, cy)
+}
+
+// Returns who watches whom in alphabetical order, as in "Ann>Bo Bo>Ann".
+pub fn links() -> Text {
+  members = signed_in("admin").send(Server.circle.members())
+  members.map(member => "{member.watcher else "nobody"}>{member.name}").sorted().join(" ")
+}

@@ -1,0 +1,24 @@
+// How the ring may change. `State.rules` asks each of these about every change that's saved.
+import ./ring { Ring }
+
+pub fn every_newcomer(before: Ring, after: Ring, rule: fn(Str) -> Bool) -> Bool {
+  after.seats.all(seat => before.has(seat.member) or rule(seat.member))
+}
+
+pub fn every_leaver(before: Ring, after: Ring, rule: fn(Str) -> Bool) -> Bool {
+  before.seats.all(seat => after.has(seat.member) or rule(seat.member))
+}
+
+pub fn splits_quietest_link(before: Ring, after: Ring) -> Bool {
+  overlooked = before.most_overlooked() else return true
+  every_newcomer(before, after, newcomer => after.watcher_of(overlooked) == newcomer)
+}
+
+// Whoever could reorder the ring could make themselves anyone's watcher, and read their promises.
+pub fn is_not_reordered(before: Ring, after: Ring) -> Bool {
+  after.seats.all(seat => {
+    was = before.watcher_of(seat.member) else return true
+    watcher = after.watcher_of(seat.member) else return true
+    watcher == was or not after.has(was) or not before.has(watcher)
+  })
+}
