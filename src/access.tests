@@ -50,7 +50,7 @@ fn set_up_users(name: Str) -> Customer {
     staff: [copy admin, copy clerk],  // They may see every user's data.
     staff_only: [
       "/_calls/people/*", "/_calls/waiting/list", "/_calls/waiting/admit",
-      "/_calls/waiting/decline",
+      "/_calls/waiting/decline", "/_calls/circle/remove",
     ],
     refused: [(signed_out, "/_calls/account/me"), (clerk, only_for_admins)],
     leavers: [(leaver, admin.new_call(Server.people.set_disabled(leaver_id, true)))],

@@ -1,5 +1,6 @@
-// The ring as its members see it.
-import server/backend { User }
+// The ring as its members see it, and the ways out of it.
+import calls
+import server/backend { Staff, Tx, User }
 import ./access
 import ./account { name_of }
 import ./state { State }
@@ -26,4 +27,16 @@ export query members(user: User, db: State) -> List<Member> {
     quiet_since: seat.quiet_since,
     is_most_overlooked: overlooked == seat.member,
   })
+}
+
+// This names no neighbors. They're found as it's saved, so it doesn't matter who else has just
+// left.
+export mutation leave(edit db: State, edit tx: Tx) {
+  if not db.ring.has(tx.user_id) { fail calls.invalid("You're no longer in the ring.") }
+  db.ring.remove(tx.user_id)
+}
+
+export mutation remove(_: Staff, edit db: State, id: Text) {
+  if not db.ring.has(id) { fail calls.invalid("They've already left the ring.") }
+  db.ring.remove(id)
 }
