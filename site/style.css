@@ -8,8 +8,11 @@
   --font-heading: "Iowan Old Style", "Palatino Linotype", Charter, Georgia, serif;
 }
 
-.brand svg { color: var(--primary-text) }
+td.person { white-space: normal; overflow-wrap: anywhere }
 .own-name { max-width: 10rem; overflow: hidden; text-overflow: ellipsis }
+.halves { --column-width: 24rem; --gap: 2rem; align-items: start }
+.legend { display: grid; gap: 0.5rem; font-size: 0.85rem; text-align: center }
+.legend .row { justify-content: center }
 .doorstep { width: 100%; max-width: 34rem; margin-inline: auto; padding: 2rem }
 
 .sign-in { width: 100%; max-width: 24rem; margin-inline: auto }

@@ -1,6 +1,7 @@
 // The ring as its members see it, and the ways out of it.
 import calls
-import server/backend { Staff, Tx, User }
+import fields
+import server/backend { Now, Staff, Tx, User }
 import ./access
 import ./account { name_of }
 import ./state { State }
@@ -12,11 +13,14 @@ pub data Member {
   is_me: Bool,
   watcher: Text?,
   quiet_since: Moment,
+  quiet_days: Int,
   is_most_overlooked: Bool,
 }
 
+pub Member is fields.Fields
+
 // Each member watches the next, and the last watches the first.
-export query members(user: User, db: State) -> List<Member> {
+export query members(user: User, db: State, now: Now) -> List<Member> {
   ring = access.whole_ring(db, user)
   overlooked = ring.most_overlooked()
   ring.seats.map(seat => Member {
@@ -25,6 +29,7 @@ export query members(user: User, db: State) -> List<Member> {
     is_me: seat.member == user.id,
     watcher: ring.watcher_of(seat.member).map(id => name_of(db, id)),
     quiet_since: seat.quiet_since,
+    quiet_days: (now - seat.quiet_since).ms() / 24h.ms(),
     is_most_overlooked: overlooked == seat.member,
   })
 }

@@ -2,7 +2,9 @@
 import avatar { Avatar }
 import icons { Icon }
 import router
+import widgets/dialog
 import widgets/menus
+import widgets/tooltips
 import ../../src/account { Me }
 import ./layout { Layout }
 
@@ -16,11 +18,18 @@ pub view Shell(children: view()) in Layout {
       <a class="brand" href="/"><Icon name={icons.orbit}/>"The Check-In Ring"</a>
       <nav>
         <a href="/" aria-current={current("")}><Icon name={icons.calendar_check}/>"This week"</a>
+        if @me.standing is :seated or @me.is_organizer {
+          <a href="/ring" aria-current={current("ring")}>
+            <Icon name={icons.refresh_cw}/>"The ring"
+          </a>
+        }
       </nav>
       <AccountMenu me={@me}/>
     </header>
     <main class="flow">children()</main>
   </div>
+  <dialog.ConfirmDialog/>
+  <tooltips.Tooltips/>
 }
 
 fn current(section: Str) -> Literal? {

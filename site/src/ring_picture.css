@@ -1,0 +1,27 @@
+svg { display: block; width: 100%; height: auto; max-height: 34rem }
+text { text-anchor: middle; fill: var(--foreground) }
+
+.middle { fill: var(--muted) }
+.count { font: 600 46px var(--font-heading) }
+.caption { font-size: 14px; fill: var(--muted-foreground) }
+
+.warm { color: var(--success-mark) }
+.cooling { color: var(--warning-mark) }
+.cold { color: var(--destructive) }
+.shaft { fill: none; stroke: currentColor; stroke-width: 3; stroke-linecap: round }
+.head { fill: currentColor }
+.next .shaft { stroke-dasharray: 0.5 7; stroke-width: 4 }
+
+.seat circle { fill: var(--selected); stroke: var(--primary); stroke-width: 1.5 }
+.seat text { dominant-baseline: central }
+.initial { font: 600 19px var(--font-heading); fill: var(--primary-text) }
+.me circle { fill: var(--primary) }
+.me .initial { fill: var(--primary-foreground) }
+.name { font-size: 14px }
+.me .name { font-weight: 700 }
+.left { text-anchor: end }
+.right { text-anchor: start }
+
+@media (max-width: 40rem) {
+  .name { font-size: 17px }
+}

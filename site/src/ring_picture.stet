@@ -1,0 +1,87 @@
+// The ring as a drawing. The viewer is at the top, and each arrow runs clockwise from a watcher to
+// the person whom they look after.
+import extra/zoomable { Zoomable }
+import ../../src/circle { Member }
+import ./quiet
+
+const seat_radius = 23.0
+const degree = 3.141592653589793 / 180.0
+
+// With more members than this, the names are too small to read without zooming in.
+const most_without_zoom = 16
+
+pub view RingPicture(members: List<Member>) {
+  if members.size > most_without_zoom {
+    <Zoomable label="The ring"><Drawing members={members}/></Zoomable>
+  } else {
+    <Drawing members={members}/>
+  }
+}
+
+view Drawing(members: List<Member>) {
+  radius = max(140.0, F64(members.size) * 15.0)
+  step = 360.0 / F64(max(1, members.size))
+  top = members.find_where(member => member.is_me) else 0
+  (across, down) = (radius + 115.0, radius + 60.0)
+
+  <svg
+    viewBox="{-across} {-down} {2.0 * across} {2.0 * down}"
+    role="img"
+    aria-label="A ring of {members.size.with_noun("member", "members")}"
+  >
+    <circle class="middle" r={radius - 48.0}/>
+    <text class="count" y="6">"{members.size}"</text>
+    <text class="caption" y="32">"in the ring"</text>
+    for i, member in members {
+      angle = step * F64(i - top)
+      if member.watcher is some(watcher) {
+        <g
+          class="arrow {quiet.warmth(member.quiet_days).name}"
+          class.next={member.is_most_overlooked}
+        >
+          <title>"{watcher} watches {member.name}"</title>
+          <Arrow radius={radius} start={angle - step} end={angle}/>
+        </g>
+      }
+      <Seat member={member} radius={radius} angle={angle}/>
+    }
+  </svg>
+}
+
+// Angles are in degrees, clockwise from the top.
+fn point(radius: F64, angle: F64) -> (F64, F64) {
+  (radius * (angle * degree).sin(), -radius * (angle * degree).cos())
+}
+
+view Arrow(radius: F64, start: F64, end: F64) {
+  (tail, head) = (start + clearance(radius, 6.0), end - clearance(radius, 14.0))
+  ((x1, y1), (x2, y2)) = (point(radius, tail), point(radius, head))
+
+  <path class="shaft" d="M {x1} {y1} A {radius} {radius} 0 0 1 {x2} {y2}"/>
+  <path class="head" d="M -1 -6 L 10 0 L -1 6 Z" transform="translate({x2} {y2}) rotate({head})"/>
+}
+
+// The angle that takes an arrow from a seat's center to `gap` beyond its edge.
+fn clearance(radius: F64, gap: F64) -> F64 { (seat_radius + gap) / radius / degree }
+
+view Seat(member: Member, radius: F64, angle: F64) {
+  (x, y) = point(radius, angle)
+  (name_x, name_y) = point(radius + seat_radius + 14.0, angle)
+
+  <g class="seat" class.me={member.is_me}>
+    <circle cx={x.round()} cy={y.round()} r={seat_radius}/>
+    <text class="initial" x={x} y={y}>{first_letters(member.name.trim(), 1)}</text>
+    <text class="name" class.left={x < -30.0} class.right={x > 30.0} x={name_x} y={name_y}>
+      if member.is_me { "You" } else { {first_letters(member.name.trim().cut(' ').0, 10)} }
+    </text>
+  </g>
+}
+
+fn first_letters(name: Str, count: Int) -> Text {
+  var letters = ""
+  for letter in name.chars {
+    if letters.char_count() < count { letters.push_char(letter) }
+  }
+
+  letters
+}

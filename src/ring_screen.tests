@@ -1,0 +1,55 @@
+import test_tabs { css }
+import server/scenarios { becomes_true, wait }
+import ./account { signed_in }
+import ./helpers { links, seated, trio }
+import ./main { play }
+
+with scenarios, test_tabs
+
+test "the table and the picture show each link, and how long it has been quiet" {
+  play(() => {
+    (_, bo) = (seated("Cy"), seated("Bo"))
+    wait(24h * 7)
+    _ = seated("Ann")
+    wait(24h * 8)
+
+    tab = bo.open_tab("/ring")
+    expect tab.texts(css("td")).join("|") == "Cy|Bo|15 days|Ann|Cy|8 days|Bo (you)|Ann|8 days"
+    expect tab.texts(css("svg .count")) == ["3"]
+    expect tab.count(css(".arrow.cooling")) == 2
+    expect tab.count(css(".arrow.next")) == 1 and tab.count(css(".arrow.cold.next")) == 1
+
+    // Bo is at the top, and Cy, whom Bo watches, is a third of a turn clockwise.
+    expect tab.texts(css(".seat .name.right")) == ["Cy"]
+    expect tab.texts(css(".seat .name.left")) == ["Ann"]
+    expect tab.attribute(css(".seat.me circle"), "cy") == "-140"
+    expect tab.attribute(css(".next .shaft"), "d") is some(path) and path.starts_with("M 28.")
+  })
+}
+
+test "a member leaves after being asked, and the others see the ring close" {
+  play(() => {
+    (ann, bo, _) = trio()
+    (staying, leaving) = (ann.open_tab("/ring"), bo.open_tab("/ring"))
+    leaving.click("Leave the ring")
+    leaving.click("Cancel")
+    expect links() == "Ann>Bo Bo>Cy Cy>Ann"
+    leaving.click("Leave the ring")
+    leaving.click("Leave")
+    expect leaving.is_visible("Ask for a place")
+    expect becomes_true(5s, () => staying.count(css(".seat")) == 2)
+    expect not staying.is_visible("Remove Cy")
+  })
+}
+
+test "an organizer removes the only member" {
+  play(() => {
+    _ = seated("Ann")
+    tab = signed_in("admin").open_tab("/ring")
+    expect tab.is_visible("Nobody yet") and tab.count(css(".arrow")) == 0
+    expect not tab.is_visible("Leave the ring")
+    tab.click("Remove Ann")
+    tab.click("Remove them")
+    expect tab.has_text(css("main"), "Nobody is in the ring yet.")
+  })
+}
