@@ -13,6 +13,7 @@ td.person { white-space: normal; overflow-wrap: anywhere }
 .halves { --column-width: 24rem; --gap: 2rem; align-items: start }
 .legend { display: grid; gap: 0.5rem; font-size: 0.85rem; text-align: center }
 .legend .row { justify-content: center }
+.written { white-space: pre-line; overflow-wrap: anywhere }
 .doorstep { width: 100%; max-width: 34rem; margin-inline: auto; padding: 2rem }
 
 .sign-in { width: 100%; max-width: 24rem; margin-inline: auto }

@@ -15,6 +15,11 @@ pub fn standing(db: State, user: User) -> Standing {
 
 pub fn is_organizer(user: User) -> Bool { user.role >= Role.organizer.rank() }
 
+// Only organizers are told that anyone is waiting.
+pub fn waiting_count(db: State, user: User) -> Int {
+  if is_organizer(user) { db.requests.size() } else { 0 }
+}
+
 // Only its members and the organizers may see who is in the ring.
 pub fn whole_ring(db: State, user: User) -> Ring {
   claim succeeds == (db.ring.has(user.id) or user.role >= Role.organizer.rank())

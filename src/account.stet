@@ -12,13 +12,14 @@ pub type UserName = state.UserName
 pub fn name_of(db: State, user_id: Str) -> Text { db.names.get(user_id) else "" }
 
 pub type Standing = access.Standing
-pub data Me { name: Text, standing: Standing, is_organizer: Bool }
+pub data Me { name: Text, standing: Standing, is_organizer: Bool, waiting_count: Int }
 
 export query me(user: User, db: State) -> Me {
   Me {
     name: name_of(db, user.id),
     standing: access.standing(db, user),
     is_organizer: access.is_organizer(user),
+    waiting_count: access.waiting_count(db, user),
   }
 }
 

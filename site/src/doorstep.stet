@@ -21,11 +21,17 @@ pub view AskForPlace() {
   </div>
 }
 
-pub view Waiting() {
+pub view Waiting(is_organizer: Bool) {
   <div class="card stack doorstep">
     <h1>"You're on the list"</h1>
     <p class="muted">
       "This page will change as soon as an organizer admits you. Meanwhile, think of one thing that you could finish in a week."
     </p>
+    <div class="row">
+      if is_organizer {
+        <a class="button primary" href="/organize">"Admit yourself"</a>
+      }
+      <button on.click={await Server.waiting.take_back()}>"Take back my request"</button>
+    </div>
   </div>
 }

@@ -8,7 +8,7 @@ view HomeScreen() at "/" in Shell {
 
   match @me.standing {
     :outside => <AskForPlace/>
-    :waiting => <Waiting/>
+    :waiting => <Waiting is_organizer={@me.is_organizer}/>
     :seated => <h1>"You're in the ring"</h1>
   }
 }

@@ -23,6 +23,15 @@ pub view Shell(children: view()) in Layout {
             <Icon name={icons.refresh_cw}/>"The ring"
           </a>
         }
+        if @me.is_organizer {
+          <a href="/organize" aria-current={current("organize")}>
+            <Icon name={icons.user_plus}/>
+            <span>
+              "Organize "
+              if @me.waiting_count > 0 { <span class="badge primary">"{@me.waiting_count}"</span> }
+            </span>
+          </a>
+        }
       </nav>
       <AccountMenu me={@me}/>
     </header>

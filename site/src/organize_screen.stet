@@ -1,0 +1,80 @@
+// Where organizers answer the people who have asked for a place.
+import avatar { Avatar }
+import icons { Icon }
+import widgets/dialog
+import widgets/relative_time { RelativeTime }
+import widgets/toasts
+import ../../src/circle { Member }
+import ../../src/waiting { Newcomer }
+import ./quiet
+import ./shell { Shell }
+
+view OrganizeScreen() at "/organize" in Shell {
+  live newcomers = await Server.waiting.list()
+  live members = await Server.circle.members()
+
+  <title>"Organize"</title>
+  <header>
+    <hgroup>
+      <h1>"Waiting for a place"</h1>
+      <p>{next_place(@members)}</p>
+    </hgroup>
+    <a class="button" href="/people"><Icon name={icons.mail}/>"Invite someone"</a>
+  </header>
+  if @newcomers.is_empty() {
+    <p class="empty">
+      "Nobody is waiting. Share this site's address, and people can ask for a place."
+    </p>
+  } else {
+    <ul class="list newcomers">
+      for newcomer in @newcomers { <NewcomerRow newcomer={newcomer}/> }
+    </ul>
+  }
+}
+
+fn next_place(members: [Member]) -> Text {
+  overlooked = members.first_where(member => member.is_most_overlooked)
+    else return "The first person you admit will begin the ring."
+  watcher = overlooked.watcher else return "The next newcomer will pair up with {overlooked.name}."
+  time = quiet.describe(overlooked.quiet_days)
+  "The next newcomer goes between {watcher} and {overlooked.name}, the quietest link ({time})."
+}
+
+view NewcomerRow(newcomer: Newcomer) {
+  <li tabindex="-1">
+    <Avatar name={newcomer.name}/>
+    <div>
+      <strong>{newcomer.name}</strong>
+      <small>
+        "{newcomer.email} · asked " <RelativeTime at={newcomer.asked_at} is_past={true}/>
+      </small>
+      if not newcomer.greeting.is_blank() { <p class="written">{newcomer.greeting}</p> }
+    </div>
+    <button class="ghost" aria-label="Decline {newcomer.name}" on.click={await decline(newcomer)}>
+      "Decline"
+    </button>
+    <button class="primary" aria-label="Admit {newcomer.name}" on.click={await admit(newcomer)}>
+      "Admit"
+    </button>
+  </li>
+}
+
+fn admit(newcomer: Newcomer) {
+  name = copy newcomer.name
+  news = match await Server.waiting.admit(newcomer.id) {
+    some(place) => "{place.watcher} now watches {name}, who watches {place.watched}."
+    none => "{name} has begun the ring."
+  }
+
+  toasts.show(news, kind: :success)
+}
+
+fn decline(newcomer: Newcomer) {
+  if await dialog.confirm(
+    "Decline {newcomer.name}?",
+    detail: "They can ask again later.",
+    accept: "Decline them",
+  ) {
+    await Server.waiting.decline(newcomer.id)
+  }
+}
