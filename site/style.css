@@ -14,6 +14,12 @@ td.person { white-space: normal; overflow-wrap: anywhere }
 .legend { display: grid; gap: 0.5rem; font-size: 0.85rem; text-align: center }
 .legend .row { justify-content: center }
 .written { white-space: pre-line; overflow-wrap: anywhere }
+.setting {
+  display: grid;
+  grid-template-columns: repeat(auto-fit, minmax(min(20rem, 100%), 1fr));
+  gap: 1rem 3rem;
+  align-items: start;
+}
 .doorstep { width: 100%; max-width: 34rem; margin-inline: auto; padding: 2rem }
 
 .sign-in { width: 100%; max-width: 24rem; margin-inline: auto }

@@ -21,6 +21,7 @@ pub type State {
   pub names: store.Table<Text, UserName> = store.Table(),
   pub requests: store.Table<Text, Request> = store.Table(),  // by user id
   pub ring: Ring = Ring {},
+  pub time_zone: Text = "UTC",
 }
 
 pub State is store.Tables
@@ -46,11 +47,16 @@ pub State is saved_state.Stored {
   // This runs after every change, whichever mutation, job or sign-up made it. If a rule is broken,
   // nothing is saved.
   fn rules(before: State, after: State, edit tx: saved_state.Tx) {
-    State { names, requests, ring } = after
+    State { names, requests, ring, time_zone } = after
     is_organizer = tx.role >= Role.organizer.rank()
 
     only_own_name = names.all_changes(before.names, (id, _, _) => id == tx.user_id)
     tx.guard_rule("only an organizer can set someone else's name", only_own_name or is_organizer)
+
+    tx.guard_rule(
+      "only an organizer sets the time zone",
+      time_zone == before.time_zone or is_organizer,
+    )
 
     only_own_request = requests.all_changes(before.requests, (id, _, request) => {
       id == tx.user_id or (is_organizer and request is none)

@@ -28,6 +28,11 @@ test "only an organizer can set someone else's name" {
   expect is_allowed("bo", organizer, current => current.names.put("ann", "Ann"))
 }
 
+test "only an organizer sets the time zone" {
+  expect is_allowed("bo", organizer, current => { current.time_zone = "Asia/Tokyo" })
+  expect not is_allowed("bo", current => { current.time_zone = "Asia/Tokyo" })
+}
+
 test "nobody asks for a place in another's name" {
   expect is_allowed("ed", current => current.requests.put("ed", request))
   expect not is_allowed("bo", each(0, organizer), current => current.requests.put("ed", request))

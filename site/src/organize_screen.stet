@@ -5,13 +5,16 @@ import widgets/dialog
 import widgets/relative_time { RelativeTime }
 import widgets/toasts
 import ../../src/circle { Member }
+import ../../src/time_zone
 import ../../src/waiting { Newcomer }
 import ./quiet
 import ./shell { Shell }
+import ./time_zone_form { TimeZoneForm }
 
 view OrganizeScreen() at "/organize" in Shell {
   live newcomers = await Server.waiting.list()
   live members = await Server.circle.members()
+  live zone_setting = await Server.time_zone.setting()
 
   <title>"Organize"</title>
   <header>
@@ -30,6 +33,15 @@ view OrganizeScreen() at "/organize" in Shell {
       for newcomer in @newcomers { <NewcomerRow newcomer={newcomer}/> }
     </ul>
   }
+  <section class="setting">
+    <hgroup>
+      <h2>"The club's week"</h2>
+      <p>
+        "A week ends at midnight on Sunday in this time zone. Promises that are already made keep their deadlines."
+      </p>
+    </hgroup>
+    <TimeZoneForm setting={@zone_setting}/>
+  </section>
 }
 
 fn next_place(members: [Member]) -> Text {

@@ -1,0 +1,33 @@
+// The organizers' choice of the club's time zone.
+import text_search
+import widgets/combobox { Option, SearchableSelect }
+import widgets/toasts
+import ../../src/time_zone { Setting }
+
+pub view TimeZoneForm(setting: Setting) {
+  var search = ""
+  live matches =
+    setting.choices.map(zone => option(zone)).filter(it => text_search.contains(it.label, @search))
+
+  <form
+    class="row"
+    on.submit={
+      await Server.time_zone.choose(form)
+      toasts.show("The time zone is set.", kind: :success)
+    }
+  >
+    <div>
+      <SearchableSelect
+        name="zone"
+        aria-label="Time zone"
+        options={@matches}
+        initial={option(setting.chosen)}
+        required
+        on.search={@search = value}
+      />
+    </div>
+    <button>"Set time zone"</button>
+  </form>
+}
+
+fn option(zone: Str) -> Option { Option { value: zone, label: zone.replace("_", " ") } }
