@@ -41,3 +41,4 @@ The brief leaves these open. Each has the answer that the app gives today.
 - If links have been quiet equally long, a newcomer goes into the one that the ring's screen lists first.
 - Disabling an account takes that person out of the ring, or off the waiting list.
 - Someone who has left, or was removed or declined, can ask again.
+- A promise has up to 280 characters. Its author and their watcher may each add 50 notes of up to 500.
