@@ -2,9 +2,11 @@
 // test the user themselves.
 import calls
 import server/backend { User }
+import server/private_rows { Private }
+import ./promise { Action, Promise }
 import ./ring { Ring }
 import ./roles { Role }
-import ./state { State }
+import ./state { PromiseKey, State }
 
 pub type Standing = outside | waiting | seated
 
@@ -29,4 +31,59 @@ pub fn whole_ring(db: State, user: User) -> Ring {
   }
 
   db.ring
+}
+
+pub fn check_is_seated(db: State, user: User) {
+  if not db.ring.has(user.id) {
+    fail calls.forbidden("You need to be in the ring to do that.")
+  }
+}
+
+// ## Promises
+
+fn is_author_or_watcher(db: State, user: User, author: Str) -> Bool {
+  author == user.id or db.ring.watcher_of(author) == user.id
+}
+
+// This is the only way for a query or a mutation to look inside a private row (see main.stet). No
+// row names its watcher, so when the ring changes, who can read it changes in the same instant.
+pub fn unlock<T>(db: State, user: User, stored: Private<T>) -> read T? {
+  from stored
+
+  claim (result is not none)
+    == (stored.owner == user.id or db.ring.watched_by(user.id) == stored.owner)
+
+  if not is_author_or_watcher(db, user, stored.owner) { return none }
+  stored.read(private_rows.read_as(stored.owner))
+}
+
+// A watcher inherits the open promises, and not those that someone else has marked.
+fn readable(db: State, user: User, stored: Private<Promise>) -> Promise? {
+  saved = try unlock(db, user, stored)
+  if stored.owner != user.id and saved.mark is some(mark) and mark.watcher != user.id {
+    return none
+  }
+
+  saved
+}
+
+// Returns those of an author's promises that the user may read, oldest first.
+pub fn promises_of(db: State, user: User, author: Str) -> List<Promise> {
+  db.promises.all().under(author).values().filter_map(stored => readable(db, user, stored))
+}
+
+// Returns a promise if the user may do `action` to it. Otherwise the page shows why they may not.
+pub fn promise_for(db: State, user: User, key: PromiseKey, action: Action, now: Moment) -> Promise {
+  // This comes before the lookup, so that an outsider can't tell whether there is a promise.
+  if not is_author_or_watcher(db, user, key.0) {
+    fail calls.not_found("You aren't that person's watcher. The ring may have just changed.")
+  }
+
+  saved = find_promise(db, user, key) else fail calls.not_found("That promise is no longer open.")
+  if saved.refusal(key.0, user.id, action, now) is some(reason) { fail calls.forbidden(reason) }
+  saved
+}
+
+fn find_promise(db: State, user: User, key: PromiseKey) -> Promise? {
+  readable(db, user, try db.promises.get(key))
 }

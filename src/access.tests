@@ -2,15 +2,16 @@ import server/access_test { Customer }
 import server/scenarios { anonymous }
 import server/two_worlds
 import ./account { joined, signed_in }
-import ./helpers { seated }
+import ./helpers { asking, monday, seated, trio }
 import ./main { play }
 import ./people { invited }
+import ./promising
 
 // This fails if a user can see or change what's another's, or use what's only for organizers. It
 // finds each export by itself. What the app is meant to share is listed here.
 test "each route keeps users apart" with scenarios {
   set_time_limit(5m)
-  access_test.run(play, set_up_users, [
+  access_test.run(play_with_bystanders, set_up_users, [
     :shared("/_calls/account/join"),
     :shared("/_calls/reset/*"),
     :shared_reply("/_calls/circle/members"),
@@ -29,6 +30,14 @@ test "only organizers can tell what a member's email address is" with scenarios 
       () => admin.post_call(Server.people.invite("Ann", "ann@example.com", :member)),
       () => admin.post_call(Server.people.invite("Ann", "amy@example.com", :member)),
     )
+  })
+}
+
+// These three come between the test's two users in the ring, so that neither watches the other.
+fn play_with_bystanders(scene: fn()) {
+  play(() => {
+    _ = trio()
+    scene()
   })
 }
 
@@ -54,8 +63,9 @@ fn set_up_users(name: Str) -> Customer {
   expect signed_out.post("/_calls/sign_out", "").status() == 204
   ((clerk, _), (leaver, leaver_id)) =
     (invited("clerk-{name}", :organizer), invited("left-{name}", :organizer))
+  user.send(Server.promising.make(monday(0), "{name} will run twice"))
   Customer {
-    people: [user],
+    people: [user, asking("new-{name}").client],
     staff: [copy admin, copy clerk],  // They may see every user's data.
     staff_only: only_for_organizers,
     refused: [(signed_out, "/_calls/account/me"), (clerk, only_for_admins)],

@@ -1,7 +1,9 @@
 // What the scenes share.
+import time { Date }
 import server/scenarios { TestClient, wait }
 import ./account { joined, signed_in }
 import ./circle
+import ./home
 import ./people { id_of }
 import ./waiting
 
@@ -32,4 +34,18 @@ pub fn trio() -> (TestClient, TestClient, TestClient) {
 pub fn links() -> Text {
   members = signed_in("admin").send(Server.circle.members())
   members.map(member => "{member.watcher else "nobody"}>{member.name}").sorted().join(" ")
+}
+
+// Counts weeks from the one in which a scene starts.
+pub fn monday(week: Int) -> Date {
+  Date { year: 2027, month: 3, day: 1 }.plus_days(7 * week) else panic("that's too far off")
+}
+
+pub fn own_words(member: TestClient) -> List<Text> {
+  member.send(Server.home.overview()).promises.map(card => Text(card.subject.words))
+}
+
+pub fn watched_words(watcher: TestClient) -> List<Text> {
+  watched = watcher.send(Server.home.overview()).watched else return []
+  watched.promises.map(card => Text(card.subject.words))
 }

@@ -11,7 +11,7 @@ pub type NoteText = Text
 pub type Outcome = kept | missed
 
 pub data Note { writer: Text, text: NoteText, at: Moment }
-pub data Mark { outcome: Outcome, watcher: Text }
+pub data Mark { outcome: Outcome, watcher: Text, at: Moment }
 
 // `report` is how its author says that it went. Only a `mark` closes it.
 pub data Promise {

@@ -4,7 +4,9 @@ import server/http
 import ./account
 import ./account_mail
 import ./circle
+import ./home
 import ./people
+import ./promising
 import ./reset
 import ./state { database }
 import ./time_zone
@@ -21,7 +23,9 @@ pub fn config() -> http.Config {
 pub fn add(edit router: backend.Router) {
   account.add_routes(edit router)
   circle.add_routes(edit router)
+  home.add_routes(edit router)
   people.add_routes(edit router)
+  promising.add_routes(edit router)
   reset.add_routes(edit router)
   time_zone.add_routes(edit router)
   waiting.add_routes(edit router)

@@ -1,8 +1,11 @@
 // What the server saves, and the rules that it follows. Rows are held in memory, and each change is
 // synced to a log on disk before the reply is sent.
+import time
 import server/members
+import server/private_rows { Private }
 import server/saved_state
 import server/store
+import ./promise { Promise }
 import ./ring { Ring }
 import ./ring_rules
 import ./roles { Role }
@@ -16,12 +19,16 @@ pub type Greeting = Text where it.char_count() <= 300, "Keep it to 300 character
 // Someone's wish for a place in the ring.
 pub data Request { greeting: Greeting, asked_at: Moment }
 
+// A promise is saved under its author's id and its week's Monday, so nobody has two for one week.
+pub type PromiseKey = (Text, time.Date)
+
 pub type State {
   // By user id. Show these to others, and not email addresses.
   pub names: store.Table<Text, UserName> = store.Table(),
   pub requests: store.Table<Text, Request> = store.Table(),  // by user id
   pub ring: Ring = Ring {},
   pub time_zone: Text = "UTC",
+  pub promises: store.Table<PromiseKey, Private<Promise>> = store.Table(),
 }
 
 pub State is store.Tables
@@ -47,7 +54,7 @@ pub State is saved_state.Stored {
   // This runs after every change, whichever mutation, job or sign-up made it. If a rule is broken,
   // nothing is saved.
   fn rules(before: State, after: State, edit tx: saved_state.Tx) {
-    State { names, requests, ring, time_zone } = after
+    State { names, requests, ring, time_zone, promises: _ } = after
     is_organizer = tx.role >= Role.organizer.rank()
 
     only_own_name = names.all_changes(before.names, (id, _, _) => id == tx.user_id)
