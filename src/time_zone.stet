@@ -1,5 +1,5 @@
 // The organizers' setting for when the club's weeks turn.
-import calls
+import calls { Edit }
 import tzdata
 import server/backend { Staff }
 import ./state { State }
@@ -10,10 +10,10 @@ export query setting(_: Staff, db: State) -> Setting {
   Setting { chosen: db.time_zone, choices: tzdata.names() }
 }
 
-export mutation choose(_: Staff, edit db: State, zone: Text) {
-  if not tzdata.names().has(zone) {
-    fail calls.invalid("Choose a zone from the list.", field: "zone")
-  }
-
+// The zone is optional because the form's field can be left empty.
+export mutation choose(_: Staff, edit db: State, change: Edit<Text?>) -> Text? {
+  zone = change.over(db.time_zone) else ""
+  if not tzdata.names().has(zone) { fail calls.invalid("Choose a zone from the list.") }
   db.time_zone = zone
+  zone
 }
