@@ -1,10 +1,13 @@
 // What the scenes share.
+import calls { Seen }
 import time { Date }
 import server/scenarios { TestClient, wait }
 import ./account { joined, signed_in }
+import ./cards { Subject }
 import ./circle
 import ./home
 import ./people { id_of }
+import ./promising
 import ./waiting
 
 pub data Player { client: TestClient, id: Text }
@@ -48,4 +51,21 @@ pub fn own_words(member: TestClient) -> List<Text> {
 pub fn watched_words(watcher: TestClient) -> List<Text> {
   watched = watcher.send(Server.home.overview()).watched else return []
   watched.promises.map(card => Text(card.subject.words))
+}
+
+// Both of these return the oldest promise on show, as this person now sees it.
+pub fn own_promise(member: TestClient) -> Seen<Subject> {
+  Seen.of(member.send(Server.home.overview()).promises[0].subject)
+}
+
+pub fn watched_promise(watcher: TestClient) -> Seen<Subject> {
+  watched = watcher.send(Server.home.overview()).watched else panic("they watch nobody")
+  Seen.of(watched.promises[0].subject)
+}
+
+// The same three as `trio`, once Bo has promised to "Run twice" this week.
+pub fn trio_with_promise() -> (TestClient, TestClient, TestClient) {
+  (ann, bo, cy) = trio()
+  bo.send(Server.promising.make(monday(0), "Run twice"))
+  (ann, bo, cy)
 }
