@@ -18,7 +18,7 @@ import ./routes
 import ./state { database }
 
 // No query, mutation or job can look inside a promise, except by asking `access.unlock`.
-claim never uses private_rows.read_as except [access.unlock]
+claim never uses private_rows.read_as except [access.unlock, state.State.rules]
 
 fn main() {
   system.private_file_modes()  // so that this machine's other users can't read what it saves

@@ -22,3 +22,13 @@ pub fn is_not_reordered(before: Ring, after: Ring) -> Bool {
     watcher == was or not after.has(was) or not before.has(watcher)
   })
 }
+
+// Otherwise a member could choose where the next newcomer goes, by making some links look fresh.
+pub fn only_watcher_checks_in(before: Ring, after: Ring, user_id: Str) -> Bool {
+  after.seats.all(seat => {
+    was = before.quiet_since(seat.member) else return true
+    if seat.quiet_since == was { return true }
+    after.watcher_of(seat.member) is some(watcher)
+      and (watcher == user_id or not before.has(watcher))
+  })
+}

@@ -6,6 +6,7 @@ import server/private_rows { Private }
 import server/saved_state
 import server/store
 import ./promise { Promise }
+import ./promise_rules { every_change }
 import ./ring { Ring }
 import ./ring_rules
 import ./roles { Role }
@@ -54,7 +55,7 @@ pub State is saved_state.Stored {
   // This runs after every change, whichever mutation, job or sign-up made it. If a rule is broken,
   // nothing is saved.
   fn rules(before: State, after: State, edit tx: saved_state.Tx) {
-    State { names, requests, ring, time_zone, promises: _ } = after
+    State { names, requests, ring, time_zone, promises } = after
     is_organizer = tx.role >= Role.organizer.rank()
 
     only_own_name = names.all_changes(before.names, (id, _, _) => id == tx.user_id)
@@ -90,5 +91,38 @@ pub State is saved_state.Stored {
     is_in_order = ring_rules.is_not_reordered(before.ring, ring)
     kept_order = tx.keeps_rule("a watcher changes only as people come and go", is_in_order)
     proved require kept_order
+
+    is_own_link = ring_rules.only_watcher_checks_in(before.ring, ring, tx.user_id)
+    kept_check_ins = tx.keeps_rule("only a link's watcher checks in on it", is_own_link)
+    proved require kept_check_ins
+
+    is_authors =
+      promises.all_changes(before.promises, (key, _, row) => row is none or row?.owner == key.0)
+    kept_owner = tx.keeps_rule("a promise belongs to its author", is_authors)
+    proved require kept_owner
+
+    by_author = every_change(before, after, tx, change => change.only_author_writes())
+    kept_author = tx.keeps_rule("only its author writes a promise", by_author)
+    proved require kept_author
+
+    stands = every_change(before, after, tx, change => change.stands_once_witnessed())
+    kept_words = tx.keeps_rule("a promise stands once it's witnessed or due", stands)
+    proved require kept_words
+
+    by_watcher = every_change(before, after, tx, change => change.only_watcher_marks())
+    kept_watcher = tx.keeps_rule("only the current watcher marks a promise", by_watcher)
+    proved require kept_watcher
+
+    is_in_time = every_change(before, after, tx, change => change.is_not_marked_early())
+    kept_timing = tx.keeps_rule("a promise isn't marked early", is_in_time)
+    proved require kept_timing
+
+    was_open = every_change(before, after, tx, change => change.was_open())
+    kept_marks = tx.keeps_rule("a marked promise never changes", was_open)
+    proved require kept_marks
+
+    own_notes = every_change(before, after, tx, change => change.only_adds_own_notes())
+    kept_notes = tx.keeps_rule("a note is its writer's own, and stays", own_notes)
+    proved require kept_notes
   }
 }

@@ -5,7 +5,7 @@ import ./ring { Seat }
 const organizer = Role.organizer.rank()
 const request = Request { greeting: "", asked_at: Moment.epoch() }
 
-fn ring_of(members: Str) -> Ring {
+pub fn ring_of(members: Str) -> Ring {
   Ring {
     seats: members.split(' ').list().map(member => Seat { member, quiet_since: Moment.epoch() }),
   }
@@ -61,4 +61,14 @@ test "only an organizer can remove someone else" {
 
 test "a watcher changes only as people come and go" {
   expect not may_seat("ann", organizer, "ann cy bo")
+}
+
+test "only a link's watcher checks in on it" {
+  later = Moment.epoch() + 1h
+  expect is_allowed("ann", current => current.ring.check_in_on("bo", later))
+  expect not is_allowed(
+    each("bo", "cy"),
+    organizer,
+    current => current.ring.check_in_on("bo", later),
+  )
 }

@@ -1,0 +1,68 @@
+// How a saved promise may change. `State.rules` asks each of these about every change that's saved.
+// They're written apart from `Promise.refusal`, so that a slip in one is caught by the other.
+import server/private_rows { Private }
+import server/saved_state { Tx }
+import ./promise { Note, Promise }
+import ./state { State }
+
+// One promise's change. `before` is none if it's being made, and `after` if it's being withdrawn.
+pub type Change {
+  before: Promise?,
+  after: Promise?,
+  author: Text,
+  watcher: Text?,
+  user_id: Text,
+  now: Moment,
+}
+
+pub fn every_change(before: State, after: State, tx: Tx, rule: fn(Change) -> Bool) -> Bool {
+  after.promises.all_changes(before.promises, (key, old_row, new_row) => {
+    rule(Change {
+      before: contents(old_row),
+      after: contents(new_row),
+      author: key.0,
+      watcher: before.ring.watcher_of(key.0),
+      user_id: tx.user_id,
+      now: tx.now,
+    })
+  })
+}
+
+fn contents(row: Private<Promise>?) -> Promise? {
+  stored = try row
+  try stored.read(private_rows.read_as(stored.owner))
+}
+
+pub fn Change.only_author_writes(self) -> Bool {
+  @user_id == @author or (@before?.words == @after?.words and @before?.report == @after?.report)
+}
+
+pub fn Change.stands_once_witnessed(self) -> Bool {
+  was = @before else return true
+  if @after is some(changed) and changed.week != was.week { return false }
+  @after?.words == was.words
+    or (@now < was.week.ends and was.notes.all(note => note.writer == @author))
+}
+
+pub fn Change.only_watcher_marks(self) -> Bool {
+  mark = @after?.mark else return true
+  @watcher == @user_id and @author != @user_id and mark.watcher == @user_id
+}
+
+pub fn Change.is_not_marked_early(self) -> Bool {
+  changed = @after else return true
+  mark = changed.mark else return true
+  @now >= changed.week.ends
+    or (@now >= changed.week.starts and (mark.outcome is :kept or changed.report == :missed))
+}
+
+pub fn Change.was_open(self) -> Bool { @before?.mark is none }
+
+pub fn Change.only_adds_own_notes(self) -> Bool {
+  notes = @after?.notes else return true
+  earlier = @before?.notes else List<Note>()
+  is_reader = @user_id == @author or @watcher == @user_id
+  notes.size >= earlier.size
+    and notes[..earlier.size] == earlier
+    and notes[earlier.size..].all(note => is_reader and note.writer == @user_id)
+}
