@@ -20,6 +20,7 @@ td.person { white-space: normal; overflow-wrap: anywhere }
   gap: 1rem 3rem;
   align-items: start;
 }
+.new-promise textarea { min-height: 5.5rem; font: 1.25rem/1.35 var(--font-heading) }
 .doorstep { width: 100%; max-width: 34rem; margin-inline: auto; padding: 2rem }
 
 .sign-in { width: 100%; max-width: 24rem; margin-inline: auto }

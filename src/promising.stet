@@ -5,9 +5,11 @@ import time { Date }
 import server/backend { Now, User }
 import server/private_rows { Private }
 import ./access
-import ./promise { Outcome, Promise, Words }
+import ./promise { Promise, Words }
 import ./state { PromiseKey, State }
 import ./weeks
+
+pub type Outcome = promise.Outcome
 
 export mutation make(user: User, edit db: State, now: Now, monday: Date, words: Words) {
   access.check_is_seated(db, user)
