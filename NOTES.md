@@ -42,3 +42,4 @@ The brief leaves these open. Each has the answer that the app gives today.
 - Disabling an account takes that person out of the ring, or off the waiting list.
 - Someone who has left, or was removed or declined, can ask again.
 - A promise has up to 280 characters. Its author and their watcher may each add 50 notes of up to 500.
+- A marked promise stays on the first screen until its week is over, and for at least three days.

@@ -8,6 +8,10 @@
   --font-heading: "Iowan Old Style", "Palatino Linotype", Charter, Georgia, serif;
 }
 
+h2 { font-family: var(--font-heading); font-size: 1.3rem }
+main > section { border-top: 1px solid var(--border); padding-top: 1.5rem }
+nav .badge { background: var(--primary); color: var(--primary-foreground) }
+.setting input { width: 100% }
 td.person { white-space: normal; overflow-wrap: anywhere }
 .own-name { max-width: 10rem; overflow: hidden; text-overflow: ellipsis }
 .halves { --column-width: 24rem; --gap: 2rem; align-items: start }

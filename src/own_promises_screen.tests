@@ -14,7 +14,7 @@ test "a member promises for this week, and then for the next" {
     expect tab.is_visible("Write a promise of up to 280 characters.")
     tab.type("I promise to…", "Run twice")
     tab.click("Make my promise")
-    expect tab.has_text(css(".promise"), "Due Sunday at 11:59")
+    expect tab.has_text(css(".promise"), "Due Sun 11:59")
 
     tab.click("Plan next week")
     tab.type("I promise to…", "Swim")

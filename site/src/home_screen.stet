@@ -2,9 +2,11 @@
 import ../../src/account
 import ../../src/home { Overview }
 import ./doorstep { AskForPlace, Waiting }
+import ./neighbors { Neighbors }
 import ./own_promises { OwnPromise }
 import ./promise_form { NewPromise }
 import ./shell { Shell }
+import ./watching { WatchedPromises }
 import ./week_names { date_range }
 
 view HomeScreen() at "/" in Shell {
@@ -14,20 +16,40 @@ view HomeScreen() at "/" in Shell {
   match @me.standing {
     :outside => <AskForPlace/>
     :waiting => <Waiting is_organizer={@me.is_organizer}/>
-    :seated => <ThisWeek overview={@overview}/>
+    :seated => <ThisWeek own_name={@me.name} overview={@overview}/>
   }
 }
 
-view ThisWeek(overview: Overview) {
+view ThisWeek(own_name: Str, overview: Overview) {
   <title>"This week"</title>
   <header>
     <hgroup><h1>"This week"</h1><p>{date_range(overview.monday)}</p></hgroup>
+    if overview.watcher is some(watcher) and overview.watched is some(watched) {
+      <Neighbors watcher={watcher} own_name={own_name} watched={watched.name}/>
+    }
   </header>
   <div class="columns halves">
     <div class="stack" id="mine">
       <h2>"Your promise"</h2>
-      for card in overview.promises key card.subject.monday { <OwnPromise card={card}/> }
+      for card in overview.promises if card.timing is not :over key card.subject.monday {
+        <OwnPromise card={card}/>
+      }
       <NewPromise free_weeks={overview.free_weeks} watcher={overview.watcher}/>
+      for card in overview.promises.reversed() if card.timing is :over key card.subject.monday {
+        <OwnPromise card={card}/>
+      }
+    </div>
+    <div class="stack" id="theirs">
+      if overview.watched is some(watched) {
+        <h2>"Looking after {watched.name}"</h2>
+        // The key keeps a half-written note from being sent to the next person.
+        <WatchedPromises key={watched.id} watched={watched}/>
+      } else {
+        <h2>"Nobody to look after yet"</h2>
+        <p class="empty">
+          "You're the only one in the ring. When someone joins, you'll watch each other."
+        </p>
+      }
     </div>
   </div>
 }

@@ -15,6 +15,7 @@ pub view OwnPromise(card: Card) {
     } else if card.allowed.has(:report) or card.allowed.has(:change) {
       <div class="row">
         if card.allowed.has(:report) {
+          <span class="muted wide-only">"How did it go?"</span>
           <div class="segmented" role="group" aria-label="Tell your watcher how it went">
             <ReportButton subject={card.subject} outcome={:kept}>"I did it"</ReportButton>
             <ReportButton subject={card.subject} outcome={:missed}>"I missed it"</ReportButton>

@@ -1,3 +1,5 @@
+.promise { gap: 0.9rem }
+.promise > :global(:not(dialog)) { margin-block: 0 }
 .words { font: 1.45rem/1.3 var(--font-heading) }
 
 .notes { display: grid; gap: 0.5rem; margin: 0; padding: 1rem 0 0; border-top: 1px solid var(--border); list-style: none }

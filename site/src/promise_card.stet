@@ -8,8 +8,8 @@ import ../../src/check_ins
 import ./week_names { date_range }
 
 table Stage | label: Str           | tone: Literal {
-  ahead     | "Next week"          | "hue-1"
-  running   | "This week"          | "primary"
+  ahead     | "Next week"          | "muted"
+  running   | "This week"          | "hue-1"
   due       | "Waiting for a mark" | "warning"
   kept      | "Kept"               | "success"
   missed    | "Missed"             | "danger"
@@ -55,7 +55,7 @@ pub view PromiseCard(card: Card, children: view()) {
 
 // This is the week's last minute on the reader's own clock, since "Monday 12:00 AM" misleads.
 fn deadline(ends: Moment) -> Text {
-  "{locale.moment_date(ends - 1m, :weekday)} at {locale.moment_time(ends - 1m)}"
+  "{locale.moment_date(ends - 1m, :short_weekday)} {locale.moment_time(ends - 1m)}"
 }
 
 view NoteBubble(note: Note) {

@@ -1,0 +1,78 @@
+import test_tabs { css }
+import server/scenarios { becomes_true, wait }
+import ./circle
+import ./helpers { monday, seated, trio_with_promise }
+import ./main { play }
+import ./promising
+
+with scenarios, test_tabs
+
+test "a watcher reads a promise, hears that it's done, and marks it kept" {
+  play(() => {
+    (ann, bo, _) = trio_with_promise()
+    (watcher, author) = (ann.open_tab("/"), bo.open_tab("/"))
+    expect watcher.texts(css(".neighbor b")) == ["Cy", "Ann", "Bo"]
+    expect watcher.texts(css("#theirs .words")) == ["Run twice"]
+      and not watcher.is_visible("Mark missed")
+    watcher.click("I've read it")
+    wait(3s)
+    author.type("Note", "One down")
+    author.click("Send note")
+    author.click("I did it")
+    wait(3s)
+
+    expect watcher.is_visible("Bo says they did it.")
+    watcher.click("Mark kept")
+    watcher.type("A last word", "Bravo")
+    watcher.click("Yes, kept")
+    expect becomes_true(5s, () => author.is_visible("Marked by Ann"))
+    expect author.texts(css("#mine .badge")) == ["Kept"] and not author.is_visible("Send note")
+    expect author.texts(css(".notes b")) == ["Ann", "You", "Ann"]
+    expect author.texts(css(".notes p")) == ["I've read it, and I'm with you.", "One down", "Bravo"]
+  })
+}
+
+test "last week's promise is marked missed, and leaves the screen three days later" {
+  play(() => {
+    (ann, _, _) = trio_with_promise()
+    wait(24h * 7)
+    tab = ann.open_tab("/")
+    expect tab.texts(css("#theirs .badge")) == ["Waiting for a mark"]
+    tab.click("Mark missed")
+    tab.click("Yes, missed")
+    expect tab.texts(css("#theirs .badge")) == ["Missed"]
+    tab.close()
+    wait(73h)
+    expect ann.open_tab("/").count(css(".promise")) == 0
+  })
+}
+
+test "a note is sent once, though its reply is lost" {
+  play(() => {
+    tab = trio_with_promise().0.open_tab("/")
+    tab.type("Note", "How's it going?")
+    tab.set_network(:lost_reply(1))
+    tab.click("Send note")
+    wait(45s)
+    expect tab.texts(css(".notes p")) == ["How's it going?"]
+  })
+}
+
+test "an inherited promise appears, without the note that was being typed to the leaver" {
+  play(() => {
+    (ann, bo, cy) = trio_with_promise()
+    cy.send(Server.promising.make(monday(0), "Swim"))
+    tab = ann.open_tab("/")
+    tab.type("Note", "How was the run?")
+    bo.send(Server.circle.leave())
+    expect becomes_true(5s, () => tab.is_visible("Looking after Cy"))
+    expect tab.texts(css("#theirs .words")) == ["Swim"] and tab.value("Note") == ""
+  })
+}
+
+test "someone who is alone is told why they have nobody to watch" {
+  play(() => {
+    tab = seated("Ann").open_tab("/")
+    expect tab.has_text(css("#theirs"), "You're the only one in the ring")
+  })
+}
