@@ -43,3 +43,4 @@ The brief leaves these open. Each has the answer that the app gives today.
 - Someone who has left, or was removed or declined, can ask again.
 - A promise has up to 280 characters. Its author and their watcher may each add 50 notes of up to 500.
 - A marked promise stays on the first screen until its week is over, and for at least three days.
+- A streak counts kept promises. A missed one ends it, and so does a past week with no promise. One that's waiting for its mark does neither.

@@ -25,6 +25,12 @@ td.person { white-space: normal; overflow-wrap: anywhere }
   align-items: start;
 }
 .new-promise textarea { min-height: 5.5rem; font: 1.25rem/1.35 var(--font-heading) }
+.journal {
+  display: grid;
+  grid-template-columns: repeat(auto-fill, minmax(min(24rem, 100%), 1fr));
+  gap: 1rem;
+  align-items: start;
+}
 .doorstep { width: 100%; max-width: 34rem; margin-inline: auto; padding: 2rem }
 
 .sign-in { width: 100%; max-width: 24rem; margin-inline: auto }

@@ -6,6 +6,7 @@ import ./account_mail
 import ./check_ins
 import ./circle
 import ./home
+import ./journal
 import ./people
 import ./promising
 import ./reset
@@ -26,6 +27,7 @@ pub fn add(edit router: backend.Router) {
   check_ins.add_routes(edit router)
   circle.add_routes(edit router)
   home.add_routes(edit router)
+  journal.add_routes(edit router)
   people.add_routes(edit router)
   promising.add_routes(edit router)
   reset.add_routes(edit router)

@@ -23,6 +23,9 @@ pub view Shell(children: view()) in Layout {
             <Icon name={icons.refresh_cw}/>"The ring"
           </a>
         }
+        <a href="/journal" aria-current={current("journal")}>
+          <Icon name={icons.book_open}/>"Journal"
+        </a>
         if @me.is_organizer {
           <a href="/organize" aria-current={current("organize")}>
             <Icon name={icons.user_plus}/>

@@ -1,0 +1,12 @@
+ol { display: grid; grid-template-columns: repeat(12, 1fr); gap: 1rem 0; padding: 0; list-style: none }
+li { display: grid; justify-items: center; gap: 0.25rem; margin: 0 }
+
+.bead { display: grid; place-items: center; width: 2.5rem; height: 2.5rem; border: 2px solid; border-radius: 50% }
+.kept { color: var(--success); background: var(--success-soft) }
+.missed { color: var(--destructive); background: var(--destructive-soft) }
+.open { color: var(--muted-foreground); border-style: dashed }
+.blank { color: var(--border) }
+
+@media (max-width: 48rem) {
+  ol { grid-template-columns: repeat(6, 1fr) }
+}

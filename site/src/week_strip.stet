@@ -1,0 +1,43 @@
+// The last few weeks at a glance, with a bead for each.
+import icons { Icon }
+import locale
+import time { Date }
+import ../../src/journal { Journal }
+
+const weeks_shown = 12
+
+table Bead | label: Str {
+  kept     | "kept"
+  missed   | "missed"
+  open     | "not marked yet"
+  blank    | "no promise"
+}
+
+fn bead_for(mine: Journal, monday: Date) -> Bead {
+  entry = mine.entries.first_where(it => it.monday == monday) else return :blank
+  match entry.outcome {
+    some(:kept) => :kept
+    some(:missed) => :missed
+    none => :open
+  }
+}
+
+pub view WeekStrip(mine: Journal) {
+  <ol aria-label="The last {weeks_shown} weeks">
+    for place in 1..=weeks_shown {
+      monday = mine.this_monday.plus_days(7 * (place - weeks_shown)) else continue
+      bead = bead_for(mine, monday)
+      <li>
+        <span class="bead {bead.name}" role="img" aria-label={bead.label} data-tip={bead.label}>
+          match bead {
+            :kept => <Icon name={icons.check}/>
+            :missed => <Icon name={icons.x}/>
+            :open => <Icon name={icons.ellipsis}/>
+            :blank => {}
+          }
+        </span>
+        <small class="muted">{locale.date(monday, :month_and_day)}</small>
+      </li>
+    }
+  </ol>
+}

@@ -1,0 +1,29 @@
+// Someone's own past promises, which stay theirs even if they leave the ring.
+import time { Date }
+import server/backend { Now, User }
+import ./cards { Card }
+import ./record { Entry, Record }
+import ./state { State }
+import ./weeks
+
+// `record` and `entries` cover every promise, and `promises` has one page of them, newest first.
+pub data Journal {
+  this_monday: Date,
+  record: Record,
+  entries: List<Entry>,
+  promises: List<Card>,
+  has_older: Bool,
+}
+
+const page_size = 12
+
+export query mine(user: User, db: State, now: Now, before: Date?) -> Journal {
+  this_monday = weeks.containing(now, db.time_zone).monday
+  own = cards.by_author(db, user, user.id, now)
+  entries = own.map(card => Entry { monday: card.subject.monday, outcome: card.mark?.outcome })
+  var promises = own.reversed()
+  if before is some(monday) { promises.retain(card => card.subject.monday < monday) }
+  has_older = promises.size > page_size
+  promises.truncate(page_size)
+  Journal { this_monday, record: record.sum_up(entries, this_monday), entries, promises, has_older }
+}

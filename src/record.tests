@@ -1,0 +1,35 @@
+import ./helpers { monday }
+
+// Each letter is a week: k was kept, m was missed, o is open, and - had no promise.
+fn streaks(history: Str, this_week: Int) -> (Int, Int) {
+  var entries = List<Entry>()
+  for week, letter in history.bytes {
+    outcome: Outcome? = match letter {
+      'k' => :kept
+      'm' => :missed
+      else => none
+    }
+
+    if letter != '-' { entries.push(Entry { monday: monday(week), outcome }) }
+  }
+
+  figures = sum_up(entries, monday(this_week))
+  (figures.streak, figures.best_streak)
+}
+
+test "a miss or a skipped week ends a streak" {
+  expect streaks("", 0) == (0, 0)
+  expect streaks("kkkmk", 4) == (1, 3)
+  expect streaks("kk-k", 3) == (1, 2)
+  expect streaks("kk", 3) == (0, 2)
+}
+
+test "a streak lasts through a week that isn't over, and a mark that's late" {
+  expect streaks("kk", 2) == (2, 2)
+  expect streaks("koko", 3) == (2, 2)
+}
+
+test "a promise for next week neither ends a streak nor revives one" {
+  expect streaks("kk-o", 2) == (2, 2)
+  expect streaks("kk--o", 3) == (0, 2)
+}
