@@ -26,7 +26,7 @@ The brief leaves these open. Each has the answer that the app gives today.
 - When someone leaves, their watcher inherits the person that they were watching, with any open promise. No other link changes.
 
 ### Promises
-- A promise can be read only by its author and their current watcher. That covers its notes and its mark, and organizers are no exception.
+- A promise can be read only by its author and their current watcher. That covers its notes, its mark and the author's goal, and organizers are no exception.
 - Nobody has two promises for one week.
 - Only its author writes, rewords or withdraws a promise, or says how it went.
 - A promise can't be reworded or withdrawn once a watcher has checked in on it, or once its week is over.

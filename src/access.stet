@@ -6,7 +6,7 @@ import server/private_rows { Private }
 import ./promise { Action, Promise }
 import ./ring { Ring }
 import ./roles { Role }
-import ./state { PromiseKey, State }
+import ./state { Goal, PromiseKey, State }
 
 pub type Standing = outside | waiting | seated
 
@@ -39,7 +39,7 @@ pub fn check_is_seated(db: State, user: User) {
   }
 }
 
-// ## Promises
+// ## Promises and goals
 
 fn is_author_or_watcher(db: State, user: User, author: Str) -> Bool {
   author == user.id or db.ring.watcher_of(author) == user.id
@@ -55,6 +55,12 @@ pub fn unlock<T>(db: State, user: User, stored: Private<T>) -> read T? {
 
   if not is_author_or_watcher(db, user, stored.owner) { return none }
   stored.read(private_rows.read_as(stored.owner))
+}
+
+// This is blank if they have no goal, or the user may not read it.
+pub fn goal_of(db: State, user: User, author: Str) -> Goal {
+  stored = db.goals.get(author) else return ""
+  unlock(db, user, stored) else ""
 }
 
 // A watcher inherits the open promises, and not those that someone else has marked.

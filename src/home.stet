@@ -1,12 +1,13 @@
 // What a member needs this week: their own promises, and those of the person that they watch.
 import time { Date }
 import server/backend { Now, User }
+import ./access
 import ./account { name_of }
 import ./cards { Card }
-import ./state { State }
+import ./state { Goal, State }
 import ./weeks { Timing }
 
-pub data Watched { id: Text, name: Text, promises: List<Card> }
+pub data Watched { id: Text, name: Text, goal: Text, promises: List<Card> }
 
 // A week that the user could still make a promise for.
 pub data FreeWeek { monday: Date, timing: Timing }
@@ -15,6 +16,7 @@ pub data Overview {
   monday: Date,
   watcher: Text?,
   watched: Watched?,
+  goal: Goal,
   promises: List<Card>,
   free_weeks: List<FreeWeek>,
 }
@@ -27,8 +29,10 @@ export query overview(user: User, db: State, now: Now) -> Overview {
     watched: db.ring.watched_by(user.id).map(id => Watched {
       id,
       name: name_of(db, id),
+      goal: access.goal_of(db, user, id),
       promises: current_promises(db, user, id, now),
     }),
+    goal: access.goal_of(db, user, user.id),
     promises: current_promises(db, user, user.id, now),
     free_weeks: coming
       .filter(week => not db.promises.has((user.id, week.monday)))

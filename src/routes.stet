@@ -5,6 +5,7 @@ import ./account
 import ./account_mail
 import ./check_ins
 import ./circle
+import ./goals
 import ./home
 import ./journal
 import ./people
@@ -26,6 +27,7 @@ pub fn add(edit router: backend.Router) {
   account.add_routes(edit router)
   check_ins.add_routes(edit router)
   circle.add_routes(edit router)
+  goals.add_routes(edit router)
   home.add_routes(edit router)
   journal.add_routes(edit router)
   people.add_routes(edit router)

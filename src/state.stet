@@ -16,6 +16,7 @@ pub type UserName = Text
   where not it.is_blank() and it.char_count() <= 100, "Enter a name of up to 100 characters."
 
 pub type Greeting = Text where it.char_count() <= 300, "Keep it to 300 characters."
+pub type Goal = Text where it.char_count() <= 120, "Keep it to 120 characters."
 
 // Someone's wish for a place in the ring.
 pub data Request { greeting: Greeting, asked_at: Moment }
@@ -30,6 +31,7 @@ pub type State {
   pub ring: Ring = Ring {},
   pub time_zone: Text = "UTC",
   pub promises: store.Table<PromiseKey, Private<Promise>> = store.Table(),
+  pub goals: store.Table<Text, Private<Goal>> = store.Table(),  // by user id
 }
 
 pub State is store.Tables
@@ -55,7 +57,7 @@ pub State is saved_state.Stored {
   // This runs after every change, whichever mutation, job or sign-up made it. If a rule is broken,
   // nothing is saved.
   fn rules(before: State, after: State, edit tx: saved_state.Tx) {
-    State { names, requests, ring, time_zone, promises } = after
+    State { names, requests, ring, time_zone, promises, goals } = after
     is_organizer = tx.role >= Role.organizer.rank()
 
     only_own_name = names.all_changes(before.names, (id, _, _) => id == tx.user_id)
@@ -65,6 +67,12 @@ pub State is saved_state.Stored {
       "only an organizer sets the time zone",
       time_zone == before.time_zone or is_organizer,
     )
+
+    only_own_goal = goals.all_changes(
+      before.goals,
+      (id, _, row) => id == tx.user_id and (row is none or row?.owner == id),
+    )
+    tx.guard_rule("only you can set your goal", only_own_goal)
 
     only_own_request = requests.all_changes(before.requests, (id, _, request) => {
       id == tx.user_id or (is_organizer and request is none)

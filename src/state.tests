@@ -33,6 +33,13 @@ test "only an organizer sets the time zone" {
   expect not is_allowed("bo", current => { current.time_zone = "Asia/Tokyo" })
 }
 
+test "only you can set your goal" {
+  goal: Goal = "A marathon"
+  expect is_allowed("bo", current => current.goals.put("bo", Private("bo", goal)))
+  expect not is_allowed("ann", current => current.goals.put("bo", Private("bo", goal)))
+  expect not is_allowed("bo", current => current.goals.put("bo", Private("cy", goal)))
+}
+
 test "nobody asks for a place in another's name" {
   expect is_allowed("ed", current => current.requests.put("ed", request))
   expect not is_allowed("bo", each(0, organizer), current => current.requests.put("ed", request))

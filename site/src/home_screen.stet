@@ -2,6 +2,7 @@
 import ../../src/account
 import ../../src/home { Overview }
 import ./doorstep { AskForPlace, Waiting }
+import ./goal_line { GoalLine, OwnGoal }
 import ./neighbors { Neighbors }
 import ./own_promises { OwnPromise }
 import ./promise_form { NewPromise }
@@ -31,6 +32,7 @@ view ThisWeek(own_name: Str, overview: Overview) {
   <div class="columns halves">
     <div class="stack" id="mine">
       <h2>"Your promise"</h2>
+      <OwnGoal goal={overview.goal}/>
       for card in overview.promises if card.timing is not :over key card.subject.monday {
         <OwnPromise card={card}/>
       }
@@ -42,6 +44,7 @@ view ThisWeek(own_name: Str, overview: Overview) {
     <div class="stack" id="theirs">
       if overview.watched is some(watched) {
         <h2>"Looking after {watched.name}"</h2>
+        <GoalLine goal={watched.goal}/>
         // The key keeps a half-written note from being sent to the next person.
         <WatchedPromises key={watched.id} watched={watched}/>
       } else {

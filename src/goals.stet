@@ -1,0 +1,14 @@
+// What someone's promises are working toward. It's as private as they are.
+import calls { Edit }
+import server/backend { User }
+import server/private_rows { Private }
+import ./access
+import ./state { State }
+
+pub type Goal = state.Goal
+
+export mutation set(user: User, edit db: State, change: Edit<Goal>) -> Goal {
+  goal = change.over(access.goal_of(db, user, user.id))
+  db.goals.put(user.id, Private(user.id, goal))
+  goal
+}
