@@ -2,10 +2,13 @@ import server/access_test { Customer }
 import server/scenarios { anonymous }
 import server/two_worlds
 import ./account { joined, signed_in }
-import ./helpers { asking, monday, seated, trio }
+import ./helpers { asking, monday, seated, trio, watched_promise }
 import ./main { play }
 import ./people { invited }
 import ./promising
+import ./goals
+import ./waiting
+import ./check_ins
 
 // This fails if a user can see or change what's another's, or use what's only for organizers. It
 // finds each export by itself. What the app is meant to share is listed here.
@@ -36,7 +39,8 @@ test "only organizers can tell what a member's email address is" with scenarios 
 // These three come between the test's two users in the ring, so that neither watches the other.
 fn play_with_bystanders(scene: fn()) {
   play(() => {
-    _ = trio()
+    (ann, bo, cy) = trio()
+    for member in [ann, bo, cy] { member.send(Server.promising.make(monday(0), "Swim")) }
     scene()
   })
 }
@@ -64,9 +68,13 @@ fn set_up_users(name: Str) -> Customer {
   ((clerk, _), (leaver, leaver_id)) =
     (invited("clerk-{name}", :organizer), invited("left-{name}", :organizer))
   user.send(Server.promising.make(monday(0), "{name} will run twice"))
+  _ = user.send(Server.goals.set(calls.Edit.of("", "{name}'s marathon")))
+  newcomer = asking("new-{name}").client
+  newcomer.send(Server.waiting.take_back())
+  user.send(Server.check_ins.mark(watched_promise(user), :kept, none))
   Customer {
-    people: [user, asking("new-{name}").client],
-    staff: [copy admin, copy clerk],  // They may see every user's data.
+    people: [user, newcomer],
+    staff: [copy admin, copy clerk],  // secrecy.tests checks that they can't read promises.
     staff_only: only_for_organizers,
     refused: [(signed_out, "/_calls/account/me"), (clerk, only_for_admins)],
     leavers: [(leaver, admin.new_call(Server.people.set_disabled(leaver_id, true)))],
