@@ -36,11 +36,19 @@ test "only organizers can tell what a member's email address is" with scenarios 
   })
 }
 
-// These three come between the test's two users in the ring, so that neither watches the other.
+// Neighbors are meant to know of each other, so the test's two users have to sit apart. Two
+// check-ins in a ring of four leave two opposite links as the quietest, and they're admitted there.
 fn play_with_bystanders(scene: fn()) {
   play(() => {
-    (ann, bo, cy) = trio()
-    for member in [ann, bo, cy] { member.send(Server.promising.make(monday(0), "Swim")) }
+    ((ann, bo, cy), di) = (trio(), seated("Di"))
+    for member in [ann, copy bo, copy cy, di] {
+      member.send(Server.promising.make(monday(0), "Swim"))
+    }
+
+    for member in [bo, cy] {
+      member.send(Server.check_ins.write_note(watched_promise(member), "Hi"))
+    }
+
     scene()
   })
 }

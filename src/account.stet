@@ -1,6 +1,6 @@
 // Joining, signing in, and a user's own account.
 import calls
-import server/backend { Password, Session, User }
+import server/backend { Now, Password, Session, User }
 import ../share/joining { anyone_may_join }
 import ./access
 import ./account_mail
@@ -24,6 +24,12 @@ export query me(user: User, db: State) -> Me {
 }
 
 export query is_admin(user: User) -> Bool { user.role >= Role.admin.rank() }
+
+export query wants_email(user: User, db: State) -> Bool { not db.unsubscribed.has(user.id) }
+
+export mutation set_wants_email(user: User, edit db: State, now: Now, is_wanted: Bool) {
+  if is_wanted { db.unsubscribed.remove(user.id) } else { db.unsubscribed.put(user.id, now) }
+}
 
 // The page calls this twice: the first call mails a code, and the second brings it. Without that, a
 // stranger could take someone's address, and be given their records by staff who go by it. The

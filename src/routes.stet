@@ -1,6 +1,7 @@
 // The server's routes.
 import server/backend
 import server/http
+import server/jobs
 import ./account
 import ./account_mail
 import ./check_ins
@@ -8,6 +9,7 @@ import ./circle
 import ./goals
 import ./home
 import ./journal
+import ./letters
 import ./people
 import ./promising
 import ./reset
@@ -38,6 +40,8 @@ pub fn add(edit router: backend.Router) {
   backend.add_sign_out(edit router, database)
   router.background(() => account_mail.send_codes(database))
   router.background(() => account_mail.send_links(database))
+  router.background(() => letters.send_all())
+  router.background(() => jobs.every(database, "greet the new week", 1h, letters.greet_new_week))
 }
 
 // Says who sent each request.

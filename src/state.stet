@@ -5,6 +5,7 @@ import server/members
 import server/private_rows { Private }
 import server/saved_state
 import server/store
+import ./letters
 import ./promise { Promise }
 import ./promise_rules { every_change }
 import ./ring { Ring }
@@ -32,6 +33,8 @@ pub type State {
   pub time_zone: Text = "UTC",
   pub promises: store.Table<PromiseKey, Private<Promise>> = store.Table(),
   pub goals: store.Table<Text, Private<Goal>> = store.Table(),  // by user id
+  pub unsubscribed: store.Table<Text, Moment> = store.Table(),  // when each user turned email off
+  pub greeted_monday: time.Date? = none,  // the last week whose email has been queued
 }
 
 pub State is store.Tables
@@ -54,10 +57,24 @@ pub State is saved_state.Stored {
   keeps_jobs = true
   staff_role = Role.organizer.rank()  // The lowest rank for an export that takes `Staff`.
 
+  fn add_to_change(before: State, edit after: State, edit tx: saved_state.Tx) {
+    letters.announce_changes(before.ring, after.ring, edit tx)
+  }
+
   // This runs after every change, whichever mutation, job or sign-up made it. If a rule is broken,
   // nothing is saved.
   fn rules(before: State, after: State, edit tx: saved_state.Tx) {
-    State { names, requests, ring, time_zone, promises, goals } = after
+    State {
+      names,
+      requests,
+      ring,
+      time_zone,
+      promises,
+      goals,
+      unsubscribed: _,
+      greeted_monday: _,
+    } = after
+
     is_organizer = tx.role >= Role.organizer.rank()
 
     only_own_name = names.all_changes(before.names, (id, _, _) => id == tx.user_id)

@@ -4,12 +4,34 @@ import ./layout { Field }
 import ./shell { Shell }
 
 view AccountScreen() at "/account" in Shell {
-  var is_changed = false
+  live wants_email = await Server.account.wants_email()
 
   <title>"Your account"</title>
   <h1>"Your account"</h1>
+  <section class="setting">
+    <hgroup>
+      <h2>"Email"</h2>
+      <p>
+        "One on Monday morning, and one when your neighbors change. They never quote a promise."
+      </p>
+    </hgroup>
+    <label>
+      <input
+        type="checkbox"
+        role="switch"
+        checked={@wants_email}
+        on.change={await Server.account.set_wants_email(checked)}
+      />
+      "Send me emails"
+    </label>
+  </section>
+  <section class="setting"><h2>"Password"</h2><PasswordForm/></section>
+}
+
+view PasswordForm() {
+  var is_changed = false
+
   <form
-    class="card"
     on.submit={
       @is_changed = false
       await Server.account.change_password(form)
@@ -31,7 +53,7 @@ view AccountScreen() at "/account" in Shell {
       required
       autocomplete="new-password"
     />
-    <button class="primary">"Change password"</button>
+    <button>"Change password"</button>
     <p role="status">
       if @is_changed { "Your password has been changed." }
     </p>

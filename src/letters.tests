@@ -1,0 +1,51 @@
+import test_tabs
+import server/scenarios { Checkpoint, checkpoint, kill, last_as_reply, start, wait }
+import ./circle
+import ./helpers { asking, seated, trio, trio_with_promise }
+import ./main { play }
+
+with scenarios
+
+fn count_to(name: Str, since: Checkpoint) -> Int {
+  since.outgoing_calls("MAIL {name}@example.com").size
+}
+
+fn last_to(name: Str, since: Checkpoint) -> Text {
+  last_as_reply(since.outgoing_calls("MAIL {name}@example.com")).body
+}
+
+test "a newcomer is told their place, and a leaver's two neighbors are told theirs" {
+  play(() => {
+    (_, bo, _) = trio()
+    admission = checkpoint()
+    _ = seated("Di")
+    wait(1m)
+    expect last_to("Di", admission).starts_with("You look after Cy, and Bo looks after you.")
+
+    departure = checkpoint()
+    bo.send(Server.circle.leave())
+    wait(1m)
+    expect last_to("Ann", departure).starts_with("You look after Di, and Cy looks after you.")
+    expect ["Ann", "Bo", "Cy", "Di"].map(name => count_to(name, departure)) == [1, 0, 0, 1]
+  })
+}
+
+test "Monday's email goes once to each member who wants it, and quotes no promise" with test_tabs {
+  play(() => {
+    ((_, _, cy), _) = (trio_with_promise(), asking("Di"))
+    tab = cy.open_tab("/account")
+    tab.click("Send me emails")
+    tab.close()
+    wait(24h)
+
+    since = checkpoint()
+    wait(24h * 5 + 22h)  // It's now just after 07:00 on Monday.
+    expect count_to("Ann", since) == 0
+    wait(2h)
+    kill()
+    start([])
+    wait(3h)
+    expect ["Ann", "Bo", "Cy", "Di"].map(name => count_to(name, since)) == [1, 1, 0, 0]
+    expect not last_to("Ann", since).contains("Run twice")
+  })
+}
