@@ -1,5 +1,5 @@
 // Joining, signing in, and a user's own account.
-import calls
+import calls { Edit }
 import server/backend { Now, Password, Session, User }
 import ../share/joining { anyone_may_join }
 import ./access
@@ -11,12 +11,16 @@ pub type UserName = state.UserName
 
 pub fn name_of(db: State, user_id: Str) -> Text { db.names.get(user_id) else "" }
 
+fn own_name(db: State, user: User) -> UserName {
+  db.names.get(user.id) else panic("every account is saved with a name")
+}
+
 pub type Standing = access.Standing
-pub data Me { name: Text, standing: Standing, is_organizer: Bool, waiting_count: Int }
+pub data Me { name: UserName, standing: Standing, is_organizer: Bool, waiting_count: Int }
 
 export query me(user: User, db: State) -> Me {
   Me {
-    name: name_of(db, user.id),
+    name: own_name(db, user),
     standing: access.standing(db, user),
     is_organizer: access.is_organizer(user),
     waiting_count: access.waiting_count(db, user),
@@ -24,6 +28,12 @@ export query me(user: User, db: State) -> Me {
 }
 
 export query is_admin(user: User) -> Bool { user.role >= Role.admin.rank() }
+
+export mutation rename(user: User, edit db: State, change: Edit<UserName>) -> UserName {
+  name = change.over(own_name(db, user))
+  db.names.put(user.id, name)
+  name
+}
 
 export query wants_email(user: User, db: State) -> Bool { not db.unsubscribed.has(user.id) }
 

@@ -1,13 +1,20 @@
 // A user's own account.
-import ../../src/account
+import editing { Draft }
+import widgets/toasts
+import ../../src/account { UserName }
 import ./layout { Field }
 import ./shell { Shell }
 
 view AccountScreen() at "/account" in Shell {
+  live me = await Server.account.me()
   live wants_email = await Server.account.wants_email()
 
   <title>"Your account"</title>
   <h1>"Your account"</h1>
+  <section class="setting">
+    <hgroup><h2>"Name"</h2><p>"Everyone in the ring sees this."</p></hgroup>
+    <NameForm name={@me.name}/>
+  </section>
   <section class="setting">
     <hgroup>
       <h2>"Email"</h2>
@@ -26,6 +33,23 @@ view AccountScreen() at "/account" in Shell {
     </label>
   </section>
   <section class="setting"><h2>"Password"</h2><PasswordForm/></section>
+}
+
+view NameForm(name: UserName) {
+  var draft = Draft.of(name)
+
+  <form
+    class="row"
+    edits={edit @draft}
+    key={1}
+    on.submit={
+      await Server.account.rename(form)
+      toasts.show("Your name is saved.", kind: :success)
+    }
+  >
+    <div><input aria-label="Your name" value={edit @draft} required autocomplete="name"/></div>
+    <button>"Save name"</button>
+  </form>
 }
 
 view PasswordForm() {
