@@ -11,28 +11,38 @@
 h2 { font-family: var(--font-heading); font-size: 1.3rem }
 main > section { border-top: 1px solid var(--border); padding-top: 1.5rem }
 nav .badge { background: var(--primary); color: var(--primary-foreground) }
-.setting input { width: 100% }
-td.person { white-space: normal; overflow-wrap: anywhere }
 .own-name { max-width: 10rem; overflow: hidden; text-overflow: ellipsis }
+
+/* What people type can be any length, so it wraps. */
+.written { white-space: pre-line; overflow-wrap: anywhere }
+td.person, .list small { white-space: normal; overflow-wrap: anywhere }
+@media (max-width: 40rem) {
+  td.person { min-width: 6.5rem; font-size: 0.85rem }
+}
+
+.doorstep { width: 100%; max-width: 34rem; margin-inline: auto; padding: 2rem }
 .halves { --column-width: 24rem; --gap: 2rem; align-items: start }
+.new-promise textarea { min-height: 5.5rem; font: 1.25rem/1.35 var(--font-heading) }
 .legend { display: grid; gap: 0.5rem; font-size: 0.85rem; text-align: center }
 .legend .row { justify-content: center }
-.written { white-space: pre-line; overflow-wrap: anywhere }
+
+.journal {
+  display: grid;
+  grid-template-columns: repeat(auto-fill, minmax(min(24rem, 100%), 1fr));
+  gap: 1rem;
+}
+.journal > * { align-content: start }
+
 .setting {
   display: grid;
   grid-template-columns: repeat(auto-fit, minmax(min(20rem, 100%), 1fr));
   gap: 1rem 3rem;
   align-items: start;
 }
-.new-promise textarea { min-height: 5.5rem; font: 1.25rem/1.35 var(--font-heading) }
-.journal {
-  display: grid;
-  grid-template-columns: repeat(auto-fill, minmax(min(24rem, 100%), 1fr));
-  gap: 1rem;
-  align-items: start;
-}
-.doorstep { width: 100%; max-width: 34rem; margin-inline: auto; padding: 2rem }
+.setting > * { margin-block: 0 }
+.setting form input { width: 100% }
 
+.sign-in button { width: 100% }
 .sign-in { width: 100%; max-width: 24rem; margin-inline: auto }
 .signed-out { visibility: hidden }
 .sign-in-again { width: 26rem; border: 0; background: none; box-shadow: none }

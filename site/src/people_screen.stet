@@ -1,6 +1,8 @@
 // The organizers' list of accounts. Anyone else is refused, and gets the error page.
 import avatar { Avatar }
+import icons { Icon }
 import widgets/dialog
+import widgets/menus { Menu, MenuItem }
 import ../../src/account
 import ../../src/people { Person }
 import ../../src/roles { Role }
@@ -54,37 +56,29 @@ view InvitationForm(is_admin: Bool) {
 view PersonRow(person: Person, is_admin: Bool) {
   <li tabindex="-1">
     <Avatar name={person.name}/>
-    <div>
-      "{person.name} ({person.email})"
-      <small>
-        {person.role.name}
-        if person.is_invited { ", invited" }
-        if person.is_disabled { ", disabled" }
-      </small>
-    </div>
-    if person.may_change {
-      for role in Role.all.filter(it => is_admin and it != person.role) key role {
-        <button
-          aria-label="Make {person.email} {role.name}"
-          on.click={await Server.people.set_role(person.id, role)}
-        >
-          "Make {role.name}"
-        </button>
-      }
-      verb = if person.is_disabled { "Enable" } else { "Disable" }
-      <button aria-label="{verb} {person.email}" on.click={await switch_account(person)}>
-        {verb}
-      </button>
-      if person.is_invited {
-        <button
-          aria-label="Delete {person.email}"
-          on.click={await Server.people.withdraw(person.id)}
-        >
-          "Delete"
-        </button>
-      }
-    }
+    <div><strong>{person.name}</strong><small>{person.email}</small></div>
+    if person.role is not :member { <span class="badge hue-1">{person.role.name}</span> }
+    if person.is_invited { <span class="badge">"invited"</span> }
+    if person.is_disabled { <span class="badge danger">"disabled"</span> }
+    if person.may_change { <PersonMenu person={person} is_admin={is_admin}/> }
   </li>
+}
+
+view PersonMenu(person: Person, is_admin: Bool) {
+  <Menu class="ghost icon" aria-label="Manage {person.email}">
+    view label() { <Icon name={icons.ellipsis}/> }
+    for role in Role.all.filter(it => is_admin and it != person.role) key role {
+      <MenuItem on.click={await Server.people.set_role(person.id, role)}>
+        "Make {role.name}"
+      </MenuItem>
+    }
+    <MenuItem on.click={await switch_account(person)}>
+      if person.is_disabled { "Enable" } else { "Disable" }
+    </MenuItem>
+    if person.is_invited {
+      <MenuItem on.click={await Server.people.withdraw(person.id)}>"Withdraw invitation"</MenuItem>
+    }
+  </Menu>
 }
 
 // Disabling asks first, since enabling someone again doesn't give them back their seat.

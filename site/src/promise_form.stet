@@ -20,6 +20,7 @@ pub view NewPromise(free_weeks: List<FreeWeek>, watcher: Text?) {
 }
 
 view PromiseForm(free_weeks: List<FreeWeek>, watcher: Text?, on.close) {
+  // allow(unchecked-edit): This only adds a promise, and suggests a week for it.
   <form
     class="card new-promise"
     on.submit={

@@ -1,4 +1,5 @@
 svg { display: block; width: 100%; height: auto; max-height: 34rem }
+.above-buttons { padding-bottom: 2.5rem }
 text { text-anchor: middle; fill: var(--foreground) }
 
 .middle { fill: var(--muted) }

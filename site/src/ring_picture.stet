@@ -4,6 +4,7 @@ import extra/zoomable { Zoomable }
 import ../../src/circle { Member }
 import ./quiet
 
+const least_radius = 140.0
 const seat_radius = 23.0
 const degree = 3.141592653589793 / 180.0
 
@@ -12,17 +13,19 @@ const most_without_zoom = 16
 
 pub view RingPicture(members: List<Member>) {
   if members.size > most_without_zoom {
-    <Zoomable label="The ring"><Drawing members={members}/></Zoomable>
+    <Zoomable label="The ring">
+      <div class="above-buttons"><Drawing members={members}/></div>
+    </Zoomable>
   } else {
     <Drawing members={members}/>
   }
 }
 
 view Drawing(members: List<Member>) {
-  radius = max(140.0, F64(members.size) * 15.0)
+  radius = max(least_radius, F64(members.size) * 15.0)
   step = 360.0 / F64(max(1, members.size))
   top = members.find_where(member => member.is_me) else 0
-  (across, down) = (radius + 115.0, radius + 60.0)
+  (across, down) = (radius + 125.0, radius + 60.0)
 
   <svg
     viewBox="{-across} {-down} {2.0 * across} {2.0 * down}"
@@ -30,8 +33,10 @@ view Drawing(members: List<Member>) {
     aria-label="A ring of {members.size.with_noun("member", "members")}"
   >
     <circle class="middle" r={radius - 48.0}/>
-    <text class="count" y="6">"{members.size}"</text>
-    <text class="caption" y="32">"in the ring"</text>
+    <g transform="scale({radius / least_radius})">
+      <text class="count" y="6">"{members.size}"</text>
+      <text class="caption" y="32">"in the ring"</text>
+    </g>
     for i, member in members {
       angle = step * F64(i - top)
       if member.watcher is some(watcher) {
@@ -72,9 +77,14 @@ view Seat(member: Member, radius: F64, angle: F64) {
     <circle cx={x.round()} cy={y.round()} r={seat_radius}/>
     <text class="initial" x={x} y={y}>{first_letters(member.name.trim(), 1)}</text>
     <text class="name" class.left={x < -30.0} class.right={x > 30.0} x={name_x} y={name_y}>
-      if member.is_me { "You" } else { {first_letters(member.name.trim().cut(' ').0, 10)} }
+      if member.is_me { "You" } else { {short_name(member.name)} }
     </text>
   </g>
+}
+
+fn short_name(name: Str) -> Text {
+  first_name = name.trim().cut(' ').0
+  if first_name.char_count() <= 10 { first_name } else { "{first_letters(first_name, 8)}…" }
 }
 
 fn first_letters(name: Str, count: Int) -> Text {

@@ -65,7 +65,7 @@ view MemberTable(members: List<Member>, may_remove: Bool) {
     <data_table.Table table={@table} label="Members" cards={false}>
       view cell(member, field) { <Cell member={member} field={field}/> }
     </data_table.Table>
-    if @table.page_count > 1 { <data_table.Footer table={@table}/> }
+    if members.size > 25 { <data_table.Footer table={@table}/> }
   </div>
 }
 

@@ -1,4 +1,4 @@
-ol { display: grid; grid-template-columns: repeat(12, 1fr); gap: 1rem 0; padding: 0; list-style: none }
+ol { display: grid; grid-template-columns: repeat(12, 1fr); gap: 1rem 0; margin-block: 2rem; padding: 0; list-style: none }
 li { display: grid; justify-items: center; gap: 0.25rem; margin: 0 }
 
 .bead { display: grid; place-items: center; width: 2.5rem; height: 2.5rem; border: 2px solid; border-radius: 50% }
