@@ -42,7 +42,7 @@ export mutation set_wants_email(user: User, edit db: State, now: Now, is_wanted:
 }
 
 // The page calls this twice: the first call mails a code, and the second brings it. Without that, a
-// stranger could take someone's address, and be given their records by staff who go by it. The
+// stranger could take someone's address, and be admitted by an organizer who goes by it. The
 // function that's passed last runs in the transaction that adds the user. It can refuse them or
 // save rows.
 export mutation join(

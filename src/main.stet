@@ -17,7 +17,8 @@ import ./people
 import ./routes
 import ./state { database }
 
-// No query, mutation or job can look inside a promise, except by asking `access.unlock`.
+// No query, mutation or job can look inside a promise, except by asking `access.unlock`. The rules
+// look too, but return nothing.
 claim never uses private_rows.read_as except [access.unlock, state.State.rules]
 
 fn main() {

@@ -1,7 +1,8 @@
 // The ring, as a plain value that knows nothing of accounts or promises.
 //
 // It's one list of seats, in which each member watches the next, and the last watches the first.
-// There are no links to keep in step, so there's no way to write down two rings or a loose end.
+// There are no links to keep in step, and nobody has two seats, so there's no way to write down two
+// rings or a loose end.
 
 // `quiet_since` belongs to the link that leads to this member. It's when their watcher last checked
 // in, or when an admission made that link.
@@ -64,8 +65,9 @@ pub fn Ring.most_overlooked(self) -> Text? {
 // ## Changes
 
 pub fn Ring.admit(edit self, newcomer: Str, now: Moment) {
-  require not @has(newcomer)
+  proved require not @has(newcomer)
 
+  claim never panics
   claim every member: Text {
     @has(member) == (member == newcomer or (old self).has(member))
   }
@@ -94,6 +96,7 @@ pub fn Ring.admit(edit self, newcomer: Str, now: Moment) {
 }
 
 pub fn Ring.remove(edit self, leaver: Str) {
+  claim never panics
   claim every member: Text {
     @has(member) == (member != leaver and (old self).has(member))
   }
@@ -117,6 +120,8 @@ pub fn Ring.remove(edit self, leaver: Str) {
 
 // Records that this member's watcher has just checked in on them.
 pub fn Ring.check_in_on(edit self, member: Str, now: Moment) {
+  claim never panics
+  claim if @has(member) { @quiet_since(member) == now }
   claim every other: Text {
     @has(other) == (old self).has(other) and @watcher_of(other) == (old self).watcher_of(other)
   }

@@ -46,8 +46,7 @@ pub const store_options: saved_state.Options = saved_state.Options {
   members: members.Options {
     token_transport: :cookie,
     names: :confirmed_emails,
-    // So that an admin who leaves can be removed by another. Any admin can then demote or disable
-    // the rest, so say that in your README.
+    // This lets an admin who leaves be removed by another.
     top_role: Role.admin.rank(),
   },
 }
@@ -98,6 +97,7 @@ pub State is saved_state.Stored {
     kept_requests = tx.keeps_rule("nobody asks for a place in another's name", only_own_request)
     proved require kept_requests
 
+    // These are the rules about the ring.
     was_admitted = ring_rules.every_newcomer(before.ring, ring, id => {
       is_organizer and before.requests.has(id)
     })
@@ -121,6 +121,7 @@ pub State is saved_state.Stored {
     kept_check_ins = tx.keeps_rule("only a link's watcher checks in on it", is_own_link)
     proved require kept_check_ins
 
+    // These are the rules about promises.
     is_authors =
       promises.all_changes(before.promises, (key, _, row) => row is none or row?.owner == key.0)
     kept_owner = tx.keeps_rule("a promise belongs to its author", is_authors)
