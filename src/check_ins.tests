@@ -112,7 +112,7 @@ test "if a mark races a withdrawal, just one of them happens" {
     simulate(only: [], () => {
       replies = tasks.map_index(2, i => match i {
         0 => ann.post_call(Server.check_ins.mark(seen, :kept, none))
-        else => bo.post_call(Server.promising.withdraw(monday(0)))
+        else => bo.post_call(Server.promising.withdraw(seen))
       })
 
       expect replies.count(reply => reply.status() == 200) == 1

@@ -1,10 +1,11 @@
 // What someone does with their own promises. Each is named by its week's Monday, so a screen that
 // was left open over the weekend can't change the wrong one.
-import calls { Edit }
+import calls { Edit, Seen }
 import time { Date }
 import server/backend { Now, User }
 import server/private_rows { Private }
 import ./access
+import ./cards { Subject }
 import ./promise { Promise, Words }
 import ./state { PromiseKey, State }
 import ./weeks
@@ -42,9 +43,10 @@ export mutation reword(
   words
 }
 
-export mutation withdraw(user: User, edit db: State, now: Now, monday: Date) {
-  key: PromiseKey = (user.id, monday)
-  _ = access.promise_for(db, user, key, :change, now)
+export mutation withdraw(user: User, edit db: State, now: Now, seen: Seen<Subject>) {
+  key: PromiseKey = (user.id, seen.value.monday)
+  saved = access.promise_for(db, user, key, :change, now)
+  seen.check_unchanged(cards.subject_of(user.id, saved))
   db.promises.remove(key)
 }
 

@@ -1,5 +1,5 @@
 import server/scenarios { kill, start, wait }
-import ./helpers { asking, monday, own_words, seated, trio, watched_words }
+import ./helpers { asking, monday, own_promise, own_words, seated, trio, watched_words }
 import ./main { play }
 import ./home
 
@@ -44,16 +44,19 @@ test "a promise can be reworded or withdrawn until its week is over" {
     ann = seated("Ann")
     for week in [0, 1] { ann.send(Server.promising.make(monday(week), "Run")) }
     ann.send(Server.promising.report(monday(0), :kept))
+    as_it_was = own_promise(ann)
     _ = ann.send(Server.promising.reword(monday(0), Edit.of("Run", "Swim")))
     expect ann.send(Server.home.overview()).promises[0].subject.report is none
     expect ann.send(Server.promising.reword(monday(0), Edit.of("Run", "Walk"))) fails e
       and e.code == "changed_elsewhere"
+    expect ann.send(Server.promising.withdraw(as_it_was)) fails e and e.code == "changed_elsewhere"
 
     wait(24h * 7)
     expect ann.send(Server.promising.reword(monday(0), Edit.of("Swim", "Walk"))) fails e
       and e.message.starts_with("That week is over")
-    expect ann.send(Server.promising.withdraw(monday(0))) fails e and e.kind is :forbidden
-    ann.send(Server.promising.withdraw(monday(1)))
+    expect ann.send(Server.promising.withdraw(own_promise(ann))) fails e and e.kind is :forbidden
+    second = Seen.of(ann.send(Server.home.overview()).promises[1].subject)
+    ann.send(Server.promising.withdraw(second))
     expect own_words(ann) == ["Swim"]
   })
 }

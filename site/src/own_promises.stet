@@ -1,4 +1,5 @@
 // A member's own promises, and what they can do to them.
+import calls { Seen }
 import editing { Draft }
 import icons { Icon }
 import widgets/dialog
@@ -7,6 +8,7 @@ import ../../src/promising { Outcome }
 import ./promise_card { PromiseCard }
 
 pub view OwnPromise(card: Card) {
+  live decision = calls.deciding_on(card.subject)
   var is_rewording = false
 
   <PromiseCard card={card}>
@@ -34,7 +36,7 @@ pub view OwnPromise(card: Card) {
             class="ghost icon"
             aria-label="Withdraw"
             data-tip="Withdraw"
-            on.click={await withdraw(card.subject)}
+            on.click={await withdraw(@decision.seen)}
           >
             <Icon name={icons.trash}/>
           </button>
@@ -79,7 +81,7 @@ view RewordForm(subject: Subject, on.close) {
   </form>
 }
 
-fn withdraw(subject: Subject) {
+fn withdraw(seen: Seen<Subject>) {
   detail = "It will be deleted, with its notes. You can then make another for the same week."
   if await dialog.confirm(
     "Withdraw this promise?",
@@ -87,6 +89,6 @@ fn withdraw(subject: Subject) {
     accept: "Withdraw it",
     is_destructive: true,
   ) {
-    await Server.promising.withdraw(subject.monday)
+    await Server.promising.withdraw(seen)
   }
 }
