@@ -2,7 +2,7 @@ import server/access_test { Customer }
 import server/scenarios { anonymous }
 import server/two_worlds
 import ./account { joined, signed_in }
-import ./helpers { asking, monday, seated, trio, watched_promise }
+import ./helpers { asking, monday, own_promise, seated, trio, watched_promise }
 import ./main { play }
 import ./people { invited }
 import ./promising
@@ -75,6 +75,8 @@ fn set_up_users(name: Str) -> Customer {
   expect signed_out.post("/_calls/sign_out", "").status() == 204
   ((clerk, _), (leaver, leaver_id)) =
     (invited("clerk-{name}", :organizer), invited("left-{name}", :organizer))
+  user.send(Server.promising.make(monday(0), "{name} will walk"))
+  user.send(Server.promising.withdraw(own_promise(user)))
   user.send(Server.promising.make(monday(0), "{name} will run twice"))
   _ = user.send(Server.goals.set(calls.Edit.of("", "{name}'s marathon")))
   newcomer = asking("new-{name}").client

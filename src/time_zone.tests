@@ -1,7 +1,8 @@
 import calls { ExportCall }
-import test_tabs
-import server/scenarios
+import test_tabs { css }
+import server/scenarios { wait }
 import ./account { joined, signed_in }
+import ./helpers { seated }
 import ./main { play }
 
 pub fn from_utc_to(zone: Str) -> ExportCall<Text?> {
@@ -25,5 +26,22 @@ test "a zone has to exist, and a member can't choose it" with scenarios {
   play(() => {
     expect signed_in("admin").send(from_utc_to("Mars")) fails e and e.kind is :invalid
     expect joined("Ann").send(from_utc_to("Asia/Tokyo")) fails e and e.kind is :forbidden
+  })
+}
+
+test "on Sunday evening in UTC, a club in Tokyo is in its next week" with scenarios, test_tabs {
+  play(() => {
+    ann = seated("Ann")
+    _ = signed_in("admin").send(from_utc_to("Asia/Tokyo"))
+    wait(24h * 6 + 9h)
+    tab = ann.open_tab("/")
+    expect tab.texts(css("hgroup p")) == ["Mar 8 – Mar 14"]
+    tab.type("I promise to…", "Run twice")
+    tab.click("Make my promise")
+
+    // The reader's own device is in UTC.
+    expect tab.has_text(css(".promise"), "Due Sun 2:59")
+    tab.click("Journal")
+    expect tab.texts(css("li:last-child .bead.open + small")) == ["Mar 8"]
   })
 }

@@ -76,3 +76,16 @@ test "someone who is alone is told why they have nobody to watch" {
     expect tab.has_text(css("#theirs"), "You're the only one in the ring")
   })
 }
+
+test "an author owns up early, and the marked promise moves below the open one" {
+  play(() => {
+    (ann, bo, _) = trio_with_promise()
+    bo.open_tab("/").click("I missed it")
+    bo.send(Server.promising.make(monday(1), "Try again"))
+    tab = ann.open_tab("/")
+    expect tab.is_visible("Bo says they missed it.")
+    tab.click("Mark missed")
+    tab.click("Yes, missed")
+    expect tab.texts(css("#theirs .badge")) == ["Next week", "Missed"]
+  })
+}
