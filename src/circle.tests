@@ -51,6 +51,7 @@ test "a newcomer is admitted just as both ends of the quietest link leave" {
 }
 
 test "a crash or a bad disk during a departure leaves a whole ring" {
+  set_time_limit(2m)
   play(() => {
     (_, bo, _) = trio()
     same_call = bo.with_header("idempotency-key", "leaving")

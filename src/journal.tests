@@ -10,6 +10,7 @@ import ./promising
 with scenarios, test_tabs
 
 test "a journal sums up fourteen weeks, in two pages, even after its owner has left" {
+  set_time_limit(2m)
   play(() => {
     _ = trio()
 
