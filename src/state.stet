@@ -63,32 +63,30 @@ pub State is saved_state.Stored {
   // This runs after every change, whichever mutation, job or sign-up made it. If a rule is broken,
   // nothing is saved.
   fn rules(before: State, after: State, edit tx: saved_state.Tx) {
-    State {
-      names,
-      requests,
-      ring,
-      time_zone,
-      promises,
-      goals,
-      unsubscribed: _,
-      greeted_monday: _,
-    } = after
+    State { names, requests, ring, time_zone, promises, goals, unsubscribed, greeted_monday: _ } =
+      after
 
     is_organizer = tx.role >= Role.organizer.rank()
 
-    only_own_name = names.all_changes(before.names, (id, _, _) => id == tx.user_id)
-    tx.guard_rule("only an organizer can set someone else's name", only_own_name or is_organizer)
+    // These are the rules about people and settings.
+    may_name = is_organizer or names.all_changes(before.names, (id, _, _) => id == tx.user_id)
+    kept_names = tx.keeps_rule("only an organizer can set someone else's name", may_name)
+    proved require kept_names
 
-    tx.guard_rule(
-      "only an organizer sets the time zone",
-      time_zone == before.time_zone or is_organizer,
-    )
+    may_set_zone = is_organizer or time_zone == before.time_zone
+    kept_zone = tx.keeps_rule("only an organizer sets the time zone", may_set_zone)
+    proved require kept_zone
 
     only_own_goal = goals.all_changes(
       before.goals,
       (id, _, row) => id == tx.user_id and (row is none or row?.owner == id),
     )
-    tx.guard_rule("only you can set your goal", only_own_goal)
+    kept_goals = tx.keeps_rule("only you can set your goal", only_own_goal)
+    proved require kept_goals
+
+    only_own_email = unsubscribed.all_changes(before.unsubscribed, (id, _, _) => id == tx.user_id)
+    kept_email = tx.keeps_rule("only you can turn your emails on or off", only_own_email)
+    proved require kept_email
 
     only_own_request = requests.all_changes(before.requests, (id, _, request) => {
       id == tx.user_id or (is_organizer and request is none)

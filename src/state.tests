@@ -40,6 +40,12 @@ test "only you can set your goal" {
   expect not is_allowed("bo", current => current.goals.put("bo", Private("cy", goal)))
 }
 
+test "only you can turn your emails on or off" {
+  now = Moment.epoch()
+  expect is_allowed("bo", current => current.unsubscribed.put("bo", now))
+  expect not is_allowed("ann", each(0, organizer), current => current.unsubscribed.put("bo", now))
+}
+
 test "nobody asks for a place in another's name" {
   expect is_allowed("ed", current => current.requests.put("ed", request))
   expect not is_allowed("bo", each(0, organizer), current => current.requests.put("ed", request))
