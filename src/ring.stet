@@ -59,6 +59,10 @@ pub fn Ring.most_overlooked(self) -> Text? {
     @quiet_since(member) is some(since) and every seat in @seats { since <= seat.quiet_since }
   }
 
+  claim if result is some(member) and @position(member) is some(at) {
+    every earlier in 0..at { @seats[at].quiet_since < @seats[earlier].quiet_since }
+  }
+
   @seats.min_by(seat => seat.quiet_since)?.member
 }
 
@@ -82,6 +86,15 @@ pub fn Ring.admit(edit self, newcomer: Str, now: Moment) {
   claim every member: Text {
     if member != newcomer and (old self).most_overlooked() != member {
       @watcher_of(member) == (old self).watcher_of(member)
+    }
+  }
+
+  // Both halves of the link that was split start afresh, and no other link's clock moves.
+  claim every member: Text {
+    if member == newcomer or (old self).most_overlooked() == member {
+      @quiet_since(member) == now
+    } else {
+      @quiet_since(member) == (old self).quiet_since(member)
     }
   }
 
@@ -112,6 +125,11 @@ pub fn Ring.remove(edit self, leaver: Str) {
     }
   }
 
+  // Everyone who stays keeps the time that they've waited, even if their watcher changes.
+  claim every member: Text {
+    if member != leaver { @quiet_since(member) == (old self).quiet_since(member) }
+  }
+
   at = @position(leaver) else return
   var seats = @seats
   _ = seats.remove(at)
@@ -122,6 +140,10 @@ pub fn Ring.remove(edit self, leaver: Str) {
 pub fn Ring.check_in_on(edit self, member: Str, now: Moment) {
   claim never panics
   claim if @has(member) { @quiet_since(member) == now }
+  claim every other: Text {
+    if other != member { @quiet_since(other) == (old self).quiet_since(other) }
+  }
+
   claim every other: Text {
     @has(other) == (old self).has(other) and @watcher_of(other) == (old self).watcher_of(other)
   }
