@@ -5,6 +5,7 @@ import server/private_rows { Private }
 import ./access
 import ./cards { Subject }
 import ./promise { Action, Mark, Note, NoteText, Outcome, Promise }
+import ./promise_rules
 import ./state { PromiseKey, State }
 
 export mutation write_note(
@@ -17,6 +18,7 @@ export mutation write_note(
   var saved = promise_as_seen(db, user, seen, :write_note, now)
   saved.notes.push(Note { writer: user.id, text, at: now })
   save(edit db, user, key_of(seen), saved, now)
+  prove promise_rules.has_check_in(old db, db, seen.value.author)
 }
 
 export mutation mark(
@@ -32,6 +34,7 @@ export mutation mark(
   if last_word is some(text) { saved.notes.push(Note { writer: user.id, text, at: now }) }
   saved.mark = Mark { outcome, watcher: user.id, at: now }
   save(edit db, user, key_of(seen), saved, now)
+  prove promise_rules.has_check_in(old db, db, seen.value.author)
 }
 
 fn key_of(seen: Seen<Subject>) -> PromiseKey { (seen.value.author, seen.value.monday) }

@@ -3,7 +3,8 @@
 import server/private_rows { Private }
 import server/saved_state { Tx }
 import ./promise { Note, Promise }
-import ./state { State }
+import ./ring { Ring }
+import ./state { PromiseKey, State }
 
 // One promise's change. `before` is none if it's being made, and `after` if it's being withdrawn.
 pub type Change {
@@ -26,6 +27,28 @@ pub fn every_change(before: State, after: State, tx: Tx, rule: fn(Change) -> Boo
       now: tx.now,
     })
   })
+}
+
+// Returns whether one of this author's promises has just been given a note or a mark.
+pub fn has_check_in(before: State, after: State, author: Str) -> Bool {
+  claim every key: PromiseKey {
+    if key.0 == author
+        and gains_note_or_mark(
+          contents(before.promises.row(key)),
+          contents(after.promises.row(key)),
+        ) {
+      result
+    }
+  }
+
+  after.promises.keys_in(:under(author)).any(key => {
+    gains_note_or_mark(contents(before.promises.get(key)), contents(after.promises.get(key)))
+  })
+}
+
+fn gains_note_or_mark(before: Promise?, after: Promise?) -> Bool {
+  (some(was), some(changed)) = (before, after) else return false
+  changed.notes.size > was.notes.size or (was.mark is none and changed.mark is not none)
 }
 
 fn contents(row: Private<Promise>?) -> Promise? {
@@ -65,4 +88,10 @@ pub fn Change.only_adds_own_notes(self) -> Bool {
   notes.size >= earlier.size
     and notes[..earlier.size] == earlier
     and notes[earlier.size..].all(note => is_reader and note.writer == @user_id)
+}
+
+// `ring` is the ring as this change leaves it.
+pub fn Change.counts_as_check_in(self, ring: Ring) -> Bool {
+  is_check_in = @watcher == @user_id and gains_note_or_mark(@before, @after)
+  not is_check_in or ring.quiet_since(@author) == @now
 }

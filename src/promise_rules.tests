@@ -20,6 +20,10 @@ fn is_allowed(
   var after = copy before, tx = saved_state.fake_tx(user_id, now)
   after.promises.remove(key)
   if new_promise is some(saved) { after.promises.put(key, Private(owner, saved)) }
+  if user_id == "ann" and gains_note_or_mark(old_promise, new_promise) {
+    after.ring.check_in_on("bo", now)
+  }
+
   saved_state.run_rules(before, after, edit tx)
   tx.broken_rule is none
 }

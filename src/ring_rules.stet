@@ -23,12 +23,27 @@ pub fn is_not_reordered(before: Ring, after: Ring) -> Bool {
   })
 }
 
-// Otherwise a member could choose where the next newcomer goes, by making some links look fresh.
-pub fn only_watcher_checks_in(before: Ring, after: Ring, user_id: Str) -> Bool {
+// Otherwise a member could choose where the next newcomer goes, by making some links look fresh or
+// stale. `has_check_in` says whether this change adds a note or a mark to a member's promise.
+pub fn only_watcher_checks_in(
+  before: Ring,
+  after: Ring,
+  user_id: Str,
+  has_check_in: fn(Str) -> Bool,
+) -> Bool {
   after.seats.all(seat => {
     was = before.quiet_since(seat.member) else return true
     if seat.quiet_since == was { return true }
-    after.watcher_of(seat.member) is some(watcher)
-      and (watcher == user_id or not before.has(watcher))
+    watcher = after.watcher_of(seat.member) else return false
+    not before.has(watcher) or (watcher == user_id and has_check_in(seat.member))
+  })
+}
+
+// Both of a newcomer's links start at `now`. Any other clock restarts at `now`, or stays as it was.
+pub fn clocks_start_now(before: Ring, after: Ring, now: Moment) -> Bool {
+  after.seats.all(seat => {
+    if seat.quiet_since == now { return true }
+    has_new_watcher = after.watcher_of(seat.member) is some(watcher) and not before.has(watcher)
+    before.quiet_since(seat.member) == seat.quiet_since and not has_new_watcher
   })
 }

@@ -115,9 +115,20 @@ pub State is saved_state.Stored {
     kept_order = tx.keeps_rule("a watcher changes only as people come and go", is_in_order)
     proved require kept_order
 
-    is_own_link = ring_rules.only_watcher_checks_in(before.ring, ring, tx.user_id)
+    is_own_link = ring_rules.only_watcher_checks_in(before.ring, ring, tx.user_id, member => {
+      promise_rules.has_check_in(before, after, member)
+    })
+
     kept_check_ins = tx.keeps_rule("only a link's watcher checks in on it", is_own_link)
     proved require kept_check_ins
+
+    start_now = ring_rules.clocks_start_now(before.ring, ring, tx.now)
+    kept_clocks = tx.keeps_rule("a link's clock starts at the present moment", start_now)
+    proved require kept_clocks
+
+    is_counted = every_change(before, after, tx, change => change.counts_as_check_in(ring))
+    kept_counting = tx.keeps_rule("a watcher's note or mark restarts their clock", is_counted)
+    proved require kept_counting
 
     // These are the rules about promises.
     is_authors =
