@@ -19,7 +19,11 @@ import ./state { database }
 
 // No query, mutation or job can look inside a promise, except by asking `access.unlock`. The rules
 // look too, but return nothing.
-claim never uses private_rows.read_as except [access.unlock, state.State.rules]
+claim never uses private_rows.read_as except [
+  access.unlock,
+  state.State.rules,
+  state.State.invariants,
+]
 
 fn main() {
   system.private_file_modes()  // so that this machine's other users can't read what it saves

@@ -56,6 +56,25 @@ fn contents(row: Private<Promise>?) -> Promise? {
   try stored.read(private_rows.read_as(stored.owner))
 }
 
+// A table has one row for each key, so if this is true of every row, nobody has two for one week.
+pub fn is_under_own_key(key: PromiseKey, row: Private<Promise>?) -> Bool {
+  claim never panics
+
+  stored = row else return true
+  saved = contents(row) else return false
+  stored.owner == key.0 and saved.week.monday == key.1
+}
+
+// `ring` is the ring as this change found it.
+pub fn Change.is_made_by_member(self, ring: Ring) -> Bool {
+  @before is not none or ring.has(@author)
+}
+
+pub fn Change.is_made_in_time(self) -> Bool {
+  made = @after else return true
+  @before is not none or @now < made.week.ends
+}
+
 pub fn Change.only_author_writes(self) -> Bool {
   @user_id == @author or (@before?.words == @after?.words and @before?.report == @after?.report)
 }

@@ -13,9 +13,10 @@ fn is_allowed(
   new_promise: Promise?,
   now: Moment = week.starts,
   owner: Str = "bo",
+  members: Str = "ann bo cy",
 ) -> Bool {
   key: PromiseKey = ("bo", week.monday)
-  var before = State { ring: ring_of("ann bo cy") }
+  var before = State { ring: ring_of(members) }
   if old_promise is some(saved) { before.promises.put(key, Private("bo", saved)) }
   var after = copy before, tx = saved_state.fake_tx(user_id, now)
   after.promises.remove(key)
@@ -37,6 +38,20 @@ fn noted_by(writer: Str) -> Promise {
 }
 
 test "a promise belongs to its author" { expect not is_allowed("bo", none, fresh, owner: "cy") }
+
+test "a promise is saved under its own week" {
+  expect not is_allowed("bo", none, Promise { ..fresh, week: weeks.containing(week.ends, "UTC") })
+}
+
+test "only a member of the ring makes a promise, though a leaver keeps theirs" {
+  expect not is_allowed("bo", none, fresh, members: "ann cy")
+  expect is_allowed("bo", fresh, reworded, members: "ann cy")
+}
+
+test "no promise is made for a week that's over" {
+  expect is_allowed("bo", none, fresh, now: week.ends - 1ms)
+  expect not is_allowed("bo", none, fresh, now: week.ends)
+}
 
 test "only its author writes a promise" {
   expect is_allowed("bo", none, fresh) and is_allowed("bo", fresh, reworded)

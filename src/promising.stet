@@ -14,7 +14,8 @@ pub type Outcome = promise.Outcome
 
 export mutation make(user: User, edit db: State, now: Now, monday: Date, words: Words) {
   access.check_is_seated(db, user)
-  week = weeks.this_and_next(now, db.time_zone).first_where(it => it.monday == monday)
+  week = weeks.this_and_next(now, db.time_zone)
+      .first_where(it => it.monday == monday and now < it.ends)
     else fail calls.invalid("You can only make a promise for this week or the next.")
 
   key: PromiseKey = (user.id, monday)

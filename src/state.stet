@@ -7,7 +7,7 @@ import server/saved_state
 import server/store
 import ./letters
 import ./promise { Promise }
-import ./promise_rules { every_change }
+import ./promise_rules { every_change, is_under_own_key }
 import ./ring { Ring }
 import ./ring_rules
 import ./roles { Role }
@@ -130,11 +130,23 @@ pub State is saved_state.Stored {
     kept_counting = tx.keeps_rule("a watcher's note or mark restarts their clock", is_counted)
     proved require kept_counting
 
-    // These are the rules about promises.
+    // These are the rules about promises. The first says that no change trips `invariants`.
+    if not tx.skips_proof {
+      proved require if before.is_valid() { after.is_valid() }
+    }
+
     is_authors =
       promises.all_changes(before.promises, (key, _, row) => row is none or row?.owner == key.0)
     kept_owner = tx.keeps_rule("a promise belongs to its author", is_authors)
     proved require kept_owner
+
+    by_member = every_change(before, after, tx, change => change.is_made_by_member(before.ring))
+    kept_member = tx.keeps_rule("only a member of the ring makes a promise", by_member)
+    proved require kept_member
+
+    is_not_late = every_change(before, after, tx, change => change.is_made_in_time())
+    kept_week = tx.keeps_rule("no promise is made for a week that's over", is_not_late)
+    proved require kept_week
 
     by_author = every_change(before, after, tx, change => change.only_author_writes())
     kept_author = tx.keeps_rule("only its author writes a promise", by_author)
@@ -159,5 +171,44 @@ pub State is saved_state.Stored {
     own_notes = every_change(before, after, tx, change => change.only_adds_own_notes())
     kept_notes = tx.keeps_rule("a note is its writer's own, and stays", own_notes)
     proved require kept_notes
+  }
+
+  // This runs after every change too, and at a start on any rows that another release has saved.
+  fn invariants(before: State, after: State, edit checks: saved_state.Checks) {
+    has_own_key =
+      after.promises.all_changes(before.promises, (key, _, row) => is_under_own_key(key, row))
+    checks.guard_rule("a promise is saved under its author and its week", has_own_key)
+
+    // At a start, `before` is empty. Its proof can follow this walk, and not `all_changes`.
+    are_valid = before.promises.size() > 0 or after.has_valid_promises()
+    checks.guard_rule("every promise was saved under its author and its week", are_valid)
+    proved require if before.is_valid() and checks.have_passed() and are_valid { after.is_valid() }
+  }
+}
+
+pub spec fn State.is_valid(self) -> Bool {
+  every key: PromiseKey { is_under_own_key(key, @promises.row(key)) }
+}
+
+fn State.has_valid_promises(self) -> Bool {
+  claim result == @is_valid()
+
+  @promises.keys_in(:all).all(key => is_under_own_key(key, @promises.get(key)))
+}
+
+// What's in a row, whoever it belongs to.
+pub spec fn State.promise_at(self, key: PromiseKey) -> Promise? {
+  stored = try @promises.row(key)
+  try stored.read(private_rows.read_as(stored.owner))
+}
+
+pub proof fn new_state_is_valid() { claim State {}.is_valid() }
+
+pub proof fn nobody_has_two_promises_for_one_week(db: State, key: PromiseKey, other: PromiseKey) {
+  require db.is_valid() and key != other
+
+  claim if db.promise_at(key) is some(first) and db.promise_at(other) is some(second) {
+    db.promises.row(key)?.owner != db.promises.row(other)?.owner
+      or first.week.monday != second.week.monday
   }
 }

@@ -141,3 +141,10 @@ test "inheriting someone doesn't restart their clock" {
     current.ring.check_in_on("cy", later)
   })
 }
+
+test "nobody gets a second promise for a week by saving it under another date" {
+  tuesday = week.monday.plus_days(1) else never
+  expect not is_allowed("bo", current => {
+    current.promises.put(("bo", tuesday), Private("bo", open_promise))
+  })
+}
