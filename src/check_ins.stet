@@ -31,7 +31,11 @@ export mutation mark(
 ) {
   var saved =
     promise_as_seen(db, user, seen, if outcome is :kept { :mark_kept } else { :mark_missed }, now)
-  if last_word is some(text) { saved.notes.push(Note { writer: user.id, text, at: now }) }
+  if last_word is some(text) {
+    _ = access.promise_for(db, user, key_of(seen), :write_note, now)
+    saved.notes.push(Note { writer: user.id, text, at: now })
+  }
+
   saved.mark = Mark { outcome, watcher: user.id, at: now }
   save(edit db, user, key_of(seen), saved, now)
   prove promise_rules.has_check_in(old db, db, seen.value.author)

@@ -120,3 +120,15 @@ test "if a mark races a withdrawal, just one of them happens" {
     })
   })
 }
+
+test "a last word can't be a fifty-first note, and the mark goes through without one" {
+  play(() => {
+    (ann, _, _) = trio_with_promise()
+    seen = watched_promise(ann)
+    for _ in 0..50 { ann.send(Server.check_ins.write_note(seen, "Hi")) }
+    expect ann.send(Server.check_ins.write_note(seen, "Hi")) fails e and e.kind is :forbidden
+    expect ann.send(Server.check_ins.mark(seen, :kept, "Well done")) fails e
+      and e.message == "You've written as many notes as one promise can hold."
+    ann.send(Server.check_ins.mark(seen, :kept, none))
+  })
+}

@@ -109,6 +109,11 @@ pub fn Change.only_adds_own_notes(self) -> Bool {
     and notes[earlier.size..].all(note => is_reader and note.writer == @user_id)
 }
 
+pub fn Change.has_room_for_notes(self) -> Bool {
+  notes = @after?.notes else return true
+  notes.size == (@before?.notes.size else 0) or notes.count(note => note.writer == @user_id) <= 50
+}
+
 // `ring` is the ring as this change leaves it.
 pub fn Change.counts_as_check_in(self, ring: Ring) -> Bool {
   is_check_in = @watcher == @user_id and gains_note_or_mark(@before, @after)

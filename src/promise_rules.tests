@@ -33,8 +33,8 @@ fn marked_by(watcher: Str, outcome: Outcome = :kept) -> Promise {
   Promise { ..fresh, mark: Mark { outcome, watcher, at: week.starts } }
 }
 
-fn noted_by(writer: Str) -> Promise {
-  Promise { ..fresh, notes: [Note { writer, text: "Hi", at: week.starts }] }
+fn noted_by(writer: Str, count: Int = 1) -> Promise {
+  Promise { ..fresh, notes: List.filled(count, Note { writer, text: "Hi", at: week.starts }) }
 }
 
 test "a promise belongs to its author" { expect not is_allowed("bo", none, fresh, owner: "cy") }
@@ -89,4 +89,10 @@ test "a note is its writer's own, and stays" {
   expect not is_allowed("bo", fresh, noted_by("ann"))
     and not is_allowed("cy", fresh, noted_by("cy"))
   expect not is_allowed("bo", noted_by("ann"), each(fresh, noted_by("bo")))
+}
+
+test "nobody adds more than fifty notes to a promise" {
+  writer = each("ann", "bo")
+  expect is_allowed(writer, noted_by(writer, 49), noted_by(writer, 50))
+  expect not is_allowed(writer, noted_by(writer, 50), noted_by(writer, 51))
 }

@@ -171,6 +171,10 @@ pub State is saved_state.Stored {
     own_notes = every_change(before, after, tx, change => change.only_adds_own_notes())
     kept_notes = tx.keeps_rule("a note is its writer's own, and stays", own_notes)
     proved require kept_notes
+
+    has_room = every_change(before, after, tx, change => change.has_room_for_notes())
+    kept_limit = tx.keeps_rule("nobody adds more than fifty notes to a promise", has_room)
+    proved require kept_limit
   }
 
   // This runs after every change too, and at a start on any rows that another release has saved.
