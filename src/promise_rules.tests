@@ -7,14 +7,14 @@ const week = weeks.containing(Moment.epoch() + 24h * 30, "UTC")
 const fresh = Promise { week, words: "Run twice" }
 const reworded = Promise { week, words: "Run once" }
 
-fn is_allowed(
+fn rule_broken_by(
   user_id: Str,
   old_promise: Promise?,
   new_promise: Promise?,
   now: Moment = week.starts,
   owner: Str = "bo",
   members: Str = "ann bo cy",
-) -> Bool {
+) -> Text? {
   key: PromiseKey = ("bo", week.monday)
   var before = State { ring: ring_of(members) }
   if old_promise is some(saved) { before.promises.put(key, Private("bo", saved)) }
@@ -26,7 +26,7 @@ fn is_allowed(
   }
 
   saved_state.run_rules(before, after, edit tx)
-  tx.broken_rule is none
+  tx.broken_rule.map(broken => Text(broken.text()))
 }
 
 fn marked_by(watcher: Str, outcome: Outcome = :kept) -> Promise {
@@ -37,62 +37,80 @@ fn noted_by(writer: Str, count: Int = 1) -> Promise {
   Promise { ..fresh, notes: List.filled(count, Note { writer, text: "Hi", at: week.starts }) }
 }
 
-test "a promise belongs to its author" { expect not is_allowed("bo", none, fresh, owner: "cy") }
+test "a promise belongs to its author" {
+  rule = "a promise belongs to its author"
+  expect rule_broken_by("bo", none, fresh, owner: "cy") == rule
+}
 
 test "a promise is saved under its own week" {
-  expect not is_allowed("bo", none, Promise { ..fresh, week: weeks.containing(week.ends, "UTC") })
+  rule = "a promise is saved under its author and its week"
+  expect rule_broken_by("bo", none, Promise { ..fresh, week: weeks.containing(week.ends, "UTC") })
+    == rule
 }
 
 test "only a member of the ring makes a promise, though a leaver keeps theirs" {
-  expect not is_allowed("bo", none, fresh, members: "ann cy")
-  expect is_allowed("bo", fresh, reworded, members: "ann cy")
+  rule = "only a member of the ring makes a promise"
+  expect rule_broken_by("bo", none, fresh, members: "ann cy") == rule
+  expect rule_broken_by("bo", fresh, reworded, members: "ann cy") is none
 }
 
 test "no promise is made for a week that's over" {
-  expect is_allowed("bo", none, fresh, now: week.ends - 1ms)
-  expect not is_allowed("bo", none, fresh, now: week.ends)
+  rule = "no promise is made for a week that's over"
+  expect rule_broken_by("bo", none, fresh, now: week.ends - 1ms) is none
+  expect rule_broken_by("bo", none, fresh, now: week.ends) == rule
 }
 
 test "only its author writes a promise" {
-  expect is_allowed("bo", none, fresh) and is_allowed("bo", fresh, reworded)
-  expect not is_allowed("ann", none, fresh) and not is_allowed("ann", fresh, reworded)
-  expect not is_allowed("ann", fresh, none)
-  expect not is_allowed("ann", fresh, Promise { ..fresh, report: :missed })
+  rule = "only its author writes a promise"
+  expect rule_broken_by("bo", none, fresh) is none
+  expect rule_broken_by("bo", fresh, reworded) is none
+  expect rule_broken_by("ann", none, fresh) == rule
+  expect rule_broken_by("ann", fresh, reworded) == rule
+  expect rule_broken_by("ann", fresh, none) == rule
+  expect rule_broken_by("ann", fresh, Promise { ..fresh, report: :missed }) == rule
 }
 
 test "a promise stands once it's witnessed or due" {
-  expect is_allowed("bo", noted_by("bo"), none) and not is_allowed("bo", noted_by("ann"), none)
-  expect not is_allowed("bo", fresh, reworded, now: week.ends)
-  expect not is_allowed("bo", fresh, Promise { ..fresh, week: weeks.containing(week.ends, "UTC") })
+  rule = "a promise stands once it's witnessed or due"
+  expect rule_broken_by("bo", noted_by("bo"), none) is none
+  expect rule_broken_by("bo", noted_by("ann"), none) == rule
+  expect rule_broken_by("bo", fresh, reworded, now: week.ends) == rule
+  expect rule_broken_by("bo", fresh, Promise { ..fresh, week: weeks.containing(week.ends, "UTC") })
+    == rule
 }
 
 test "only the current watcher marks a promise" {
-  expect is_allowed("ann", fresh, marked_by("ann"))
+  rule = "only the current watcher marks a promise"
+  expect rule_broken_by("ann", fresh, marked_by("ann")) is none
   other = each("bo", "cy")
-  expect not is_allowed(other, fresh, marked_by(other))
-    and not is_allowed("ann", fresh, marked_by(other))
+  expect rule_broken_by(other, fresh, marked_by(other)) == rule
+  expect rule_broken_by("ann", fresh, marked_by(other)) == rule
 }
 
 test "a promise isn't marked early" {
-  expect is_allowed("ann", fresh, marked_by("ann", :missed), now: week.ends)
-  expect not is_allowed("ann", fresh, marked_by("ann", :missed), now: week.ends - 1ms)
-  expect not is_allowed("ann", fresh, marked_by("ann"), now: week.starts - 1ms)
+  rule = "a promise isn't marked early"
+  expect rule_broken_by("ann", fresh, marked_by("ann", :missed), now: week.ends) is none
+  expect rule_broken_by("ann", fresh, marked_by("ann", :missed), now: week.ends - 1ms) == rule
+  expect rule_broken_by("ann", fresh, marked_by("ann"), now: week.starts - 1ms) == rule
 }
 
 test "a marked promise never changes" {
-  expect not is_allowed("ann", marked_by("ann", :missed), marked_by("ann"))
-  expect not is_allowed("bo", marked_by("ann", :missed), none)
+  rule = "a marked promise never changes"
+  expect rule_broken_by("ann", marked_by("ann", :missed), marked_by("ann")) == rule
+  expect rule_broken_by("bo", marked_by("ann", :missed), none) == rule
 }
 
 test "a note is its writer's own, and stays" {
-  expect is_allowed("ann", fresh, noted_by("ann"))
-  expect not is_allowed("bo", fresh, noted_by("ann"))
-    and not is_allowed("cy", fresh, noted_by("cy"))
-  expect not is_allowed("bo", noted_by("ann"), each(fresh, noted_by("bo")))
+  rule = "a note is its writer's own, and stays"
+  expect rule_broken_by("ann", fresh, noted_by("ann")) is none
+  expect rule_broken_by("bo", fresh, noted_by("ann")) == rule
+  expect rule_broken_by("cy", fresh, noted_by("cy")) == rule
+  expect rule_broken_by("bo", noted_by("ann"), each(fresh, noted_by("bo"))) == rule
 }
 
 test "nobody adds more than fifty notes to a promise" {
+  rule = "nobody adds more than fifty notes to a promise"
   writer = each("ann", "bo")
-  expect is_allowed(writer, noted_by(writer, 49), noted_by(writer, 50))
-  expect not is_allowed(writer, noted_by(writer, 50), noted_by(writer, 51))
+  expect rule_broken_by(writer, noted_by(writer, 49), noted_by(writer, 50)) is none
+  expect rule_broken_by(writer, noted_by(writer, 50), noted_by(writer, 51)) == rule
 }

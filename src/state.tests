@@ -13,75 +13,88 @@ pub fn ring_of(members: Str) -> Ring {
   }
 }
 
-// Returns whether the rules let `user_id` make this edit, starting from a State in which Ann, Bo
-// and Cy are in the ring, each with an open promise, and Di is waiting.
-fn is_allowed(
+// Returns the first rule that `user_id` breaks by this edit. A test names the one that it expects,
+// or another rule could hide its loss. At the start, Ann, Bo and Cy are in the ring, each with an
+// open promise, and Di is waiting.
+fn rule_broken_by(
   user_id: Str,
   role: Int = 0,
   now: Moment = Moment.epoch(),
   make_edit: fn(edit State),
-) -> Bool {
+) -> Text? {
   var before = State { ring: ring_of("ann bo cy") }
   before.requests.insert("di", request)
   for author in ["ann", "bo", "cy"] { put_promise(edit before, author, open_promise) }
   var after = copy before, tx = saved_state.fake_tx(user_id, now, role)
   make_edit(edit after)
   saved_state.run_rules(before, after, edit tx)
-  tx.broken_rule is none  // It's an Error, whose text() is the rule's message, or else its name.
+  tx.broken_rule.map(broken => Text(broken.text()))
 }
 
 test "only an organizer can set someone else's name" {
-  expect is_allowed("ann", current => current.names.put("ann", "Ann"))
-  expect not is_allowed("bo", current => current.names.put("ann", "Ann"))
-  expect is_allowed("bo", organizer, current => current.names.put("ann", "Ann"))
+  rule = "only an organizer can set someone else's name"
+  expect rule_broken_by("ann", current => current.names.put("ann", "Ann")) is none
+  expect rule_broken_by("bo", current => current.names.put("ann", "Ann")) == rule
+  expect rule_broken_by("bo", organizer, current => current.names.put("ann", "Ann")) is none
 }
 
 test "only an organizer sets the time zone" {
-  expect is_allowed("bo", organizer, current => { current.time_zone = "Asia/Tokyo" })
-  expect not is_allowed("bo", current => { current.time_zone = "Asia/Tokyo" })
+  rule = "only an organizer sets the time zone"
+  expect rule_broken_by("bo", organizer, current => { current.time_zone = "Asia/Tokyo" }) is none
+  expect rule_broken_by("bo", current => { current.time_zone = "Asia/Tokyo" }) == rule
 }
 
 test "only you can set your goal" {
+  rule = "only you can set your goal"
   goal: Goal = "A marathon"
-  expect is_allowed("bo", current => current.goals.put("bo", Private("bo", goal)))
-  expect not is_allowed("ann", current => current.goals.put("bo", Private("bo", goal)))
-  expect not is_allowed("bo", current => current.goals.put("bo", Private("cy", goal)))
+  expect rule_broken_by("bo", current => current.goals.put("bo", Private("bo", goal))) is none
+  expect rule_broken_by("ann", current => current.goals.put("bo", Private("bo", goal))) == rule
+  expect rule_broken_by("bo", current => current.goals.put("bo", Private("cy", goal))) == rule
 }
 
 test "only you can turn your emails on or off" {
+  rule = "only you can turn your emails on or off"
   now = Moment.epoch()
-  expect is_allowed("bo", current => current.unsubscribed.put("bo", now))
-  expect not is_allowed("ann", each(0, organizer), current => current.unsubscribed.put("bo", now))
+  expect rule_broken_by("bo", current => current.unsubscribed.put("bo", now)) is none
+  expect rule_broken_by("ann", each(0, organizer), current => current.unsubscribed.put("bo", now))
+    == rule
 }
 
 test "nobody asks for a place in another's name" {
-  expect is_allowed("ed", current => current.requests.put("ed", request))
-  expect not is_allowed("bo", each(0, organizer), current => current.requests.put("ed", request))
-  expect not is_allowed("bo", current => current.requests.remove("di"))
-  expect is_allowed("bo", organizer, current => current.requests.remove("di"))
+  rule = "nobody asks for a place in another's name"
+  expect rule_broken_by("ed", current => current.requests.put("ed", request)) is none
+  expect rule_broken_by("bo", each(0, organizer), current => current.requests.put("ed", request))
+    == rule
+  expect rule_broken_by("bo", current => current.requests.remove("di")) == rule
+  expect rule_broken_by("bo", organizer, current => current.requests.remove("di")) is none
 }
 
-fn may_seat(user_id: Str, role: Int, members: Str) -> Bool {
-  is_allowed(user_id, role, current => { current.ring = ring_of(members) })
+fn rule_broken_by_seating(user_id: Str, role: Int, members: Str) -> Text? {
+  rule_broken_by(user_id, role, current => { current.ring = ring_of(members) })
 }
 
 test "a newcomer has asked, and an organizer agreed" {
-  expect may_seat("olive", organizer, "di ann bo cy")
-  expect not may_seat(each("ann", "di"), 0, "di ann bo cy")
-  expect not may_seat("olive", organizer, "ed ann bo cy")
+  rule = "a newcomer has asked, and an organizer agreed"
+  expect rule_broken_by_seating("olive", organizer, "di ann bo cy") is none
+  expect rule_broken_by_seating(each("ann", "di"), 0, "di ann bo cy") == rule
+  expect rule_broken_by_seating("olive", organizer, "ed ann bo cy") == rule
 }
 
 test "a newcomer goes into the quietest link" {
-  expect not may_seat("olive", organizer, "ann di bo cy")
+  rule = "a newcomer goes into the quietest link"
+  expect rule_broken_by_seating("olive", organizer, "ann di bo cy") == rule
 }
 
 test "only an organizer can remove someone else" {
-  expect may_seat("bo", 0, "ann cy") and may_seat("olive", organizer, "ann cy")
-  expect not may_seat("ann", 0, "ann cy")
+  rule = "only an organizer can remove someone else"
+  expect rule_broken_by_seating("bo", 0, "ann cy") is none
+  expect rule_broken_by_seating("olive", organizer, "ann cy") is none
+  expect rule_broken_by_seating("ann", 0, "ann cy") == rule
 }
 
 test "a watcher changes only as people come and go" {
-  expect not may_seat("ann", organizer, "ann cy bo")
+  rule = "a watcher changes only as people come and go"
+  expect rule_broken_by_seating("ann", organizer, "ann cy bo") == rule
 }
 
 const week = weeks.containing(Moment.epoch(), "UTC")
@@ -96,39 +109,60 @@ fn with_note(writer: Str) -> Promise {
   Promise { ..open_promise, notes: [Note { writer, text: "Hi", at: later }] }
 }
 
-// Returns whether, at `later`, this user may save a promise and leave Bo's clock at `clock`.
-fn may_check_in(user_id: Str, saved: Promise, clock: Moment, author: Str = "bo") -> Bool {
-  is_allowed(user_id, organizer, later, current => {
+// At `later`, this user saves a promise and leaves Bo's clock at `clock`.
+fn rule_broken_by_check_in(
+  user_id: Str,
+  saved: Promise,
+  clock: Moment,
+  author: Str = "bo",
+) -> Text? {
+  rule_broken_by(user_id, organizer, later, current => {
     put_promise(edit current, author, saved)
     current.ring.check_in_on("bo", clock)
   })
 }
 
 test "only a link's watcher checks in on it" {
-  expect may_check_in("ann", with_note("ann"), later)
+  rule = "only a link's watcher checks in on it"
+  expect rule_broken_by_check_in("ann", with_note("ann"), later) is none
   other = each("bo", "cy")
-  expect not may_check_in(other, each(open_promise, with_note(other)), later)
+  expect rule_broken_by_check_in(other, each(open_promise, with_note(other)), later) == rule
 }
 
 test "a check-in takes a note or a mark, on the promise of the person who is watched" {
+  rule = "only a link's watcher checks in on it"
+  expect rule_broken_by_check_in("ann", open_promise, later) == rule
+  expect rule_broken_by_check_in("ann", with_note("ann"), later, author: "ann") == rule
+}
+
+test "a watcher's note or mark restarts their clock" {
+  rule = "a watcher's note or mark restarts their clock"
   marked = Promise { ..open_promise, mark: Mark { outcome: :kept, watcher: "ann", at: later } }
-  expect may_check_in("ann", marked, later) and not may_check_in("ann", marked, Moment.epoch())
-  expect not may_check_in("ann", open_promise, later)
-  expect not may_check_in("ann", with_note("ann"), later, author: "ann")
+  answered = each(marked, with_note("ann"))
+  expect rule_broken_by_check_in("ann", answered, later) is none
+  expect rule_broken_by_check_in("ann", answered, Moment.epoch()) == rule
 }
 
 test "a check-in sets the clock to the present moment" {
-  wrong = each(Moment.epoch() - 1h, Moment.epoch(), later - 1ms, later + 1ms)
-  expect not may_check_in("ann", with_note("ann"), wrong)
+  rule = "a link's clock starts at the present moment"
+  wrong = each(Moment.epoch() - 1h, later - 1ms, later + 1ms)
+  expect rule_broken_by_check_in("ann", with_note("ann"), wrong) == rule
 }
 
 test "an admission starts the newcomer's two clocks, and no other" {
-  expect is_allowed("olive", organizer, later, current => admit_di(edit current))
-  (member, wrong) = each(("di", later + 1h), ("ann", Moment.epoch()), ("bo", later))
-  expect not is_allowed("olive", organizer, later, current => {
+  expect rule_broken_by("olive", organizer, later, current => admit_di(edit current)) is none
+  (member, wrong, rule) = each(
+    ("di", later + 1h, "a link's clock starts at the present moment"),
+    ("ann", Moment.epoch(), "a link's clock starts at the present moment"),
+    ("bo", later, "only a link's watcher checks in on it"),
+  )
+
+  broken = rule_broken_by("olive", organizer, later, current => {
     admit_di(edit current)
     current.ring.check_in_on(member, wrong)
   })
+
+  expect broken == rule
 }
 
 fn admit_di(edit current: State) {
@@ -136,15 +170,17 @@ fn admit_di(edit current: State) {
 }
 
 test "inheriting someone doesn't restart their clock" {
-  expect not is_allowed("ann", organizer, later, current => {
+  rule = "only a link's watcher checks in on it"
+  expect rule_broken_by("ann", organizer, later, current => {
     current.ring.remove("bo")
     current.ring.check_in_on("cy", later)
-  })
+  }) == rule
 }
 
 test "nobody gets a second promise for a week by saving it under another date" {
+  rule = "a promise is saved under its author and its week"
   tuesday = week.monday.plus_days(1) else never
-  expect not is_allowed("bo", current => {
+  expect rule_broken_by("bo", current => {
     current.promises.put(("bo", tuesday), Private("bo", open_promise))
-  })
+  }) == rule
 }
