@@ -1,6 +1,7 @@
 // Who may see and do what. Queries and mutations get their rows from these functions, and don't
 // test the user themselves.
 import calls
+import time { Date }
 import server/backend { User }
 import server/private_rows { Private }
 import ./promise { Action, Promise }
@@ -41,7 +42,27 @@ pub fn check_is_seated(db: State, user: User) {
 
 // ## Promises and goals
 
+// These two say what a user may know, and the code below is proved to give just that.
+pub spec fn visible_promise(db: State, user_id: Str, key: PromiseKey) -> Promise? {
+  opaque
+  saved = try db.promise_at(key)
+  is_theirs_to_judge = saved.mark is none or saved.mark?.watcher == user_id
+  if key.0 == user_id or (db.ring.watched_by(user_id) == key.0 and is_theirs_to_judge) {
+    saved
+  } else {
+    none
+  }
+}
+
+pub spec fn visible_goal(db: State, user_id: Str, author: Str) -> Goal? {
+  stored = try db.goals.row(author)
+  if stored.owner != user_id and db.ring.watched_by(user_id) != stored.owner { return none }
+  try stored.read(private_rows.read_as(stored.owner))
+}
+
 fn is_author_or_watcher(db: State, user: User, author: Str) -> Bool {
+  claim result == (author == user.id or db.ring.watched_by(user.id) == author)
+
   author == user.id or db.ring.watcher_of(author) == user.id
 }
 
@@ -59,12 +80,23 @@ pub fn unlock<T>(db: State, user: User, stored: Private<T>) -> read T? {
 
 // This is blank if they have no goal, or the user may not read it.
 pub fn goal_of(db: State, user: User, author: Str) -> Goal {
+  claim result == (visible_goal(db, user.id, author) else "")
+
   stored = db.goals.get(author) else return ""
   unlock(db, user, stored) else ""
 }
 
 // A watcher inherits the open promises, and not those that someone else has marked.
 fn readable(db: State, user: User, stored: Private<Promise>) -> Promise? {
+  claim every key: PromiseKey {
+    if db.is_valid() and identical(db.promises.row(key), some(stored)) {
+      identical(result, visible_promise(db, user.id, key))
+    }
+  }
+
+  // Whoever becomes your watcher, they don't get your past.
+  claim if result?.mark is some(mark) { user.id == stored.owner or user.id == mark.watcher }
+
   saved = try unlock(db, user, stored)
   if stored.owner != user.id and saved.mark is some(mark) and mark.watcher != user.id {
     return none
@@ -75,11 +107,62 @@ fn readable(db: State, user: User, stored: Private<Promise>) -> Promise? {
 
 // Returns those of an author's promises that the user may read, oldest first.
 pub fn promises_of(db: State, user: User, author: Str) -> List<Promise> {
-  db.promises.all().under(author).values().filter_map(stored => readable(db, user, stored))
+  claim if db.is_valid() {
+    every saved in result {
+      visible_promise(db, user.id, (author, saved.week.monday)) == saved
+    }
+  }
+
+  claim every monday: Date {
+    if db.is_valid() and visible_promise(db, user.id, (author, monday)) is some(saved) {
+      result.has(saved)
+    }
+  }
+
+  claim if db.is_valid() {
+    result.strictly_sorted((a, b) => a.week.monday < b.week.monday)
+  }
+
+  keys = db.promises.keys_in(:under(author))
+  prove every j in 0..keys.size {
+    every i in 0..j { keys[i].1 < keys[j].1 }
+  }
+
+  proof if db.is_valid() {
+    weeks_keep_key_order(keys, key => find_promise(db, user, key))
+  }
+
+  keys.filter_map(key => find_promise(db, user, key))
+}
+
+proof fn weeks_keep_key_order(keys: [PromiseKey], find: fn(PromiseKey) -> Promise?) {
+  require every j in 0..keys.size {
+    every i in 0..j { keys[i].1 < keys[j].1 }
+  }
+
+  require every key in keys {
+    if find(key) is some(saved) { saved.week.monday == key.1 }
+  }
+
+  claim keys.filter_map(find).strictly_sorted((a, b) => a.week.monday < b.week.monday)
+
+  if keys.size > 0 { weeks_keep_key_order(keys[..keys.size - 1], find) }
 }
 
 // Returns a promise if the user may do `action` to it. Otherwise the page shows why they may not.
 pub fn promise_for(db: State, user: User, key: PromiseKey, action: Action, now: Moment) -> Promise {
+  spec visible = visible_promise(db, user.id, key)
+  claim if db.is_valid() {
+    succeeds == (visible is some(found) and found.refusal(key.0, user.id, action, now) is none)
+  }
+
+  claim if succeeds {
+    identical(db.promise_at(key), some(result))
+      and result.refusal(key.0, user.id, action, now) is none
+  }
+
+  claim if succeeds { key.0 == user.id or db.ring.watcher_of(key.0) == user.id }
+
   // This comes before the lookup, so that an outsider can't tell whether there is a promise.
   if not is_author_or_watcher(db, user, key.0) {
     fail calls.not_found("You aren't that person's watcher. The ring may have just changed.")
@@ -91,5 +174,7 @@ pub fn promise_for(db: State, user: User, key: PromiseKey, action: Action, now: 
 }
 
 fn find_promise(db: State, user: User, key: PromiseKey) -> Promise? {
+  claim if db.is_valid() { identical(result, visible_promise(db, user.id, key)) }
+
   readable(db, user, try db.promises.get(key))
 }

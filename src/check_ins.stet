@@ -15,6 +15,17 @@ export mutation write_note(
   seen: Seen<Subject>,
   text: NoteText,
 ) {
+  claim if (old db).is_valid() {
+    succeeds == may_answer(old db, user.id, seen, :write_note, now)
+  }
+
+  claim if succeeds {
+    (old db).promise_at(key_of(seen)) is some(was)
+      and db.promise_at(key_of(seen)) is some(noted)
+      and identical(noted, Promise { ..was, notes: noted.notes })
+      and noted.notes == was.notes + [Note { writer: user.id, text, at: now }]
+  }
+
   var saved = promise_as_seen(db, user, seen, :write_note, now)
   saved.notes.push(Note { writer: user.id, text, at: now })
   save(edit db, user, key_of(seen), saved, now)
@@ -29,16 +40,52 @@ export mutation mark(
   outcome: Outcome,
   last_word: NoteText?,
 ) {
-  var saved =
-    promise_as_seen(db, user, seen, if outcome is :kept { :mark_kept } else { :mark_missed }, now)
+  claim if (old db).is_valid() and last_word is none {
+    succeeds == may_answer(old db, user.id, seen, marking(outcome), now)
+  }
+
+  claim if succeeds {
+    (old db).promise_at(key_of(seen)) is some(was)
+      and db.promise_at(key_of(seen)) is some(marked)
+      and identical(marked, Promise {
+        ..was,
+        notes: marked.notes,
+        mark: Mark { outcome, watcher: user.id, at: now },
+      })
+      and if last_word is some(text) {
+        marked.notes == was.notes + [Note { writer: user.id, text, at: now }]
+      } else {
+        marked.notes == was.notes
+      }
+  }
+
+  var saved = promise_as_seen(db, user, seen, marking(outcome), now)
   if last_word is some(text) {
-    _ = access.promise_for(db, user, key_of(seen), :write_note, now)
+    if saved.note_refusal(user.id) is some(reason) { fail calls.forbidden(reason) }
     saved.notes.push(Note { writer: user.id, text, at: now })
   }
 
   saved.mark = Mark { outcome, watcher: user.id, at: now }
   save(edit db, user, key_of(seen), saved, now)
   prove promise_rules.has_check_in(old db, db, seen.value.author)
+}
+
+table marking(outcome: Outcome) -> Action {
+  :kept   => :mark_kept
+  :missed => :mark_missed
+}
+
+spec fn may_answer(
+  db: State,
+  user_id: Str,
+  seen: Seen<Subject>,
+  action: Action,
+  now: Moment,
+) -> Bool {
+  saved = access.visible_promise(db, user_id, key_of(seen)) else return false
+  saved.refusal(seen.value.author, user_id, action, now) is none
+    and saved.words == seen.value.words
+    and saved.report == seen.value.report
 }
 
 fn key_of(seen: Seen<Subject>) -> PromiseKey { (seen.value.author, seen.value.monday) }

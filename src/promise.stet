@@ -62,7 +62,7 @@ fn Promise.change_refusal(self, author: Str, timing: Timing) -> Literal? {
   none
 }
 
-fn Promise.note_refusal(self, writer: Str) -> Literal? {
+pub fn Promise.note_refusal(self, writer: Str) -> Literal? {
   if @notes.count(note => note.writer == writer) < max_notes_each { return none }
   "You've written as many notes as one promise can hold."
 }
