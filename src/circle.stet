@@ -37,11 +37,21 @@ export query members(user: User, db: State, now: Now) -> List<Member> {
 // This names no neighbors. They're found as it's saved, so it doesn't matter who else has just
 // left.
 export mutation leave(edit db: State, edit tx: Tx) {
+  claim succeeds == (old db).ring.has(tx.user_id)
+  claim every member: Text {
+    db.ring.has(member) == (member != tx.user_id and (old db).ring.has(member))
+  }
+
   if not db.ring.has(tx.user_id) { fail calls.invalid("You're no longer in the ring.") }
   db.ring.remove(tx.user_id)
 }
 
 export mutation remove(_: Staff, edit db: State, id: Text) {
+  claim succeeds == (old db).ring.has(id)
+  claim every member: Text {
+    db.ring.has(member) == (member != id and (old db).ring.has(member))
+  }
+
   if not db.ring.has(id) { fail calls.invalid("They've already left the ring.") }
   db.ring.remove(id)
 }

@@ -40,6 +40,15 @@ pub fn Promise.refusal(self, author: Str, user_id: Str, action: Action, now: Mom
     if action is :mark_kept | :mark_missed { result is none }
   }
 
+  // Nor is anything else refused without a reason.
+  claim if user_id != author and @mark is none and now >= @week.starts {
+    if action is :mark_kept or (action is :mark_missed and @report == :missed) { result is none }
+  }
+
+  claim if action is :write_note and @mark is none {
+    (result is none) == (@notes.count(note => note.writer == user_id) < 50)
+  }
+
   if @mark is not none { return "That promise has already been marked." }
   (is_author, timing) = (user_id == author, @week.timing(now))
   match action {

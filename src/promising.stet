@@ -13,17 +13,31 @@ import ./weeks
 pub type Outcome = promise.Outcome
 
 export mutation make(user: User, edit db: State, now: Now, monday: Date, words: Words) {
+  spec coming = weeks.this_and_next(now, old db.time_zone)
+  spec is_free = (old db).promises.row((user.id, monday)) is none
+  claim succeeds
+    == (db.ring.has(user.id)
+      and is_free
+      and coming.any(it => it.monday == monday and now < it.ends))
+  claim if succeeds {
+    db.promise_at((user.id, monday)) is some(made)
+      and identical(made, Promise { week: made.week, words })
+      and (identical(made.week, coming[0]) or identical(made.week, coming[1]))
+  }
+
   access.check_is_seated(db, user)
   week = weeks.this_and_next(now, db.time_zone)
       .first_where(it => it.monday == monday and now < it.ends)
     else fail calls.invalid("You can only make a promise for this week or the next.")
 
+  prove identical(week, coming[0]) or identical(week, coming[1])
   key: PromiseKey = (user.id, monday)
   if db.promises.has(key) {
     fail calls.invalid("You've already made a promise for that week.")
   }
 
   db.promises.insert(key, Private(user.id, Promise { week, words }))
+  prove identical(db.promise_at(key), some(Promise { week, words }))
 }
 
 export mutation reword(
@@ -33,6 +47,14 @@ export mutation reword(
   monday: Date,
   change: Edit<Words>,
 ) -> Words {
+  claim if (old db).is_valid() and (old db).promise_at((user.id, monday)) is some(was) {
+    if may_change(was, user.id, now) and change.over(was.words) returns typed {
+      succeeds and result == typed
+    }
+  }
+
+  claim if succeeds { db.promise_at((user.id, monday))?.words == result }
+
   key: PromiseKey = (user.id, monday)
   saved = access.promise_for(db, user, key, :change, now)
   words = change.over(saved.words)
@@ -45,14 +67,34 @@ export mutation reword(
 }
 
 export mutation withdraw(user: User, edit db: State, now: Now, seen: Seen<Subject>) {
+  claim if (old db).is_valid() and (old db).promise_at((user.id, seen.value.monday)) is some(was) {
+    succeeds == (may_change(was, user.id, now) and seen.value == cards.subject_of(user.id, was))
+  }
+
+  claim if succeeds { db.promises.row((user.id, seen.value.monday)) is none }
+
   key: PromiseKey = (user.id, seen.value.monday)
   saved = access.promise_for(db, user, key, :change, now)
   seen.check_unchanged(cards.subject_of(user.id, saved))
   db.promises.remove(key)
 }
 
+spec fn may_change(saved: Promise, author: Str, now: Moment) -> Bool {
+  saved.mark is none
+    and now < saved.week.ends
+    and every note in saved.notes { note.writer == author }
+}
+
 // Tells the watcher how it went. None takes that back.
 export mutation report(user: User, edit db: State, now: Now, monday: Date, outcome: Outcome?) {
+  claim if (old db).is_valid() and (old db).promise_at((user.id, monday)) is some(was) {
+    succeeds == (was.mark is none and was.week.timing(now) is not :ahead)
+  }
+
+  claim if succeeds {
+    db.promise_at((user.id, monday)) is some(reported) and reported.report == outcome
+  }
+
   key: PromiseKey = (user.id, monday)
   saved = access.promise_for(db, user, key, :report, now)
   db.promises.put(key, Private(user.id, Promise { ..saved, report: outcome }))

@@ -8,6 +8,9 @@ pub type Greeting = state.Greeting
 
 // Asking again changes the greeting, and keeps the person's place in the line.
 export mutation ask(edit db: State, edit tx: Tx, greeting: Greeting) {
+  claim succeeds == not db.ring.has(tx.user_id)
+  claim if succeeds { db.requests.has(tx.user_id) }
+
   if db.ring.has(tx.user_id) { fail calls.invalid("You're already in the ring.") }
   asked_at = db.requests.get(tx.user_id)?.asked_at else tx.now
   db.requests.put(tx.user_id, Request { greeting, asked_at })
@@ -44,6 +47,12 @@ pub data Placement { watcher: Text, watched: Text }
 // The place is chosen here, since a check-in may have come after the organizer's screen was drawn.
 // Returns none for the ring's first member.
 export mutation admit(_: Staff, edit db: State, edit tx: Tx, id: Text) -> Placement? {
+  claim succeeds == ((old db).requests.has(id) and not (old db).ring.has(id))
+  claim if succeeds { db.ring.has(id) and not db.requests.has(id) }
+  claim every member: Text {
+    if member != id { db.ring.has(member) == (old db).ring.has(member) }
+  }
+
   close_request(edit db, id)
   db.ring.admit(id, tx.now)
   Placement {

@@ -19,6 +19,8 @@ pub fn containing(moment: Moment, zone_name: Str) -> Week {
 
 // These are the weeks that someone can make a promise for.
 pub fn this_and_next(now: Moment, zone_name: Str) -> List<Week> {
+  claim result.size == 2
+
   this_week = containing(now, zone_name)
   [this_week, containing(this_week.ends, zone_name)]
 }
