@@ -1,15 +1,21 @@
 // Proves that a reply doesn't depend on any promise or goal that its caller may not read, or even
 // on whether there is one. Nothing calls this code. Add a case here for each new export.
+import calls { Edit, Seen }
 import time { Date }
-import server/backend { Now, Staff, User }
+import server/backend { Now, Staff, Tx, User }
 import ./access { visible_goal, visible_promise }
 import ./account
-import ./cards
+import ./cards { Subject }
+import ./check_ins
 import ./circle
+import ./goals
 import ./home
 import ./journal
-import ./state { PromiseKey, State }
+import ./promise { NoteText, Outcome, Words }
+import ./promising
+import ./state { Goal, Greeting, PromiseKey, State, UserName }
 import ./time_zone
+import ./waiting
 
 // These two clubs differ only in what's hidden from this user, though that may be any number of
 // rows. They have the same ring, so the time of a check-in isn't a secret.
@@ -73,17 +79,9 @@ fn overviews_agree(first: State, second: State, user: User, now: Now) -> ProofOn
   proof cards_agree(first, second, user, user.id, now)
   proof if first.ring.watched_by(user.id) is some(id) { cards_agree(first, second, user, id, now) }
   prove every monday: Date {
-    first.promises.has((user.id, monday))
-      == (visible_promise(first, user.id, (user.id, monday)) is not none)
-  }
-
-  prove every monday: Date {
-    second.promises.has((user.id, monday))
-      == (visible_promise(second, user.id, (user.id, monday)) is not none)
-  }
-
-  prove every monday: Date {
-    second.promises.has((user.id, monday)) == first.promises.has((user.id, monday))
+    first.promises.has((user.id, monday)) == second.promises.has((user.id, monday))
+  } by {
+    own_rows_agree(first, second, user.id, (user.id, monday))
   }
 
   replies_agree(first, second, db => home.overview(user, db, now))
@@ -101,6 +99,14 @@ fn journals_agree(
 
   proof cards_agree(first, second, user, user.id, now)
   replies_agree(first, second, db => journal.mine(user, db, now, before))
+}
+
+proof fn own_rows_agree(first: State, second: State, user_id: Text, key: PromiseKey) {
+  require look_alike(first, second, user_id) and key.0 == user_id
+  claim first.promises.has(key) == second.promises.has(key)
+  claim identical(first.promise_at(key), second.promise_at(key))
+  claim identical(visible_promise(first, user_id, key), first.promise_at(key))
+  claim identical(visible_promise(second, user_id, key), second.promise_at(key))
 }
 
 proof fn cards_agree(first: State, second: State, user: User, author: Text, now: Moment) {
@@ -124,4 +130,146 @@ proof fn promises_agree(first: State, second: State, user: User, author: Text) {
       and access.promises_of(second, user, author) returns in_second {
     same_members_sorted(in_first, in_second, (a, b) => a.week.monday < b.week.monday)
   }
+}
+
+// ## Mutations of promises and goals
+
+pub fn make_keeps_secrets(
+  edit first: State,
+  edit second: State,
+  user: User,
+  now: Now,
+  monday: Date,
+  words: Words,
+) -> ProofOnly<Bool> fails nothing {
+  proved require look_alike(first, second, user.id)
+  claim result
+
+  proof own_rows_agree(first, second, user.id, (user.id, monday))
+  effects_agree(
+    edit first,
+    edit second,
+    user.id,
+    db => promising.make(user, edit db, now, monday, words),
+  )
+}
+
+pub fn reword_keeps_secrets(
+  edit first: State,
+  edit second: State,
+  user: User,
+  now: Now,
+  monday: Date,
+  change: Edit<Words>,
+) -> ProofOnly<Bool> fails nothing {
+  proved require look_alike(first, second, user.id)
+  claim result
+
+  proof own_rows_agree(first, second, user.id, (user.id, monday))
+  effects_agree(
+    edit first,
+    edit second,
+    user.id,
+    db => promising.reword(user, edit db, now, monday, change),
+  )
+}
+
+pub fn withdraw_keeps_secrets(
+  edit first: State,
+  edit second: State,
+  user: User,
+  now: Now,
+  seen: Seen<Subject>,
+) -> ProofOnly<Bool> fails nothing {
+  proved require look_alike(first, second, user.id)
+  claim result
+
+  effects_agree(
+    edit first,
+    edit second,
+    user.id,
+    db => promising.withdraw(user, edit db, now, seen),
+  )
+}
+
+pub fn report_keeps_secrets(
+  edit first: State,
+  edit second: State,
+  user: User,
+  now: Now,
+  monday: Date,
+  outcome: Outcome?,
+) -> ProofOnly<Bool> fails nothing {
+  proved require look_alike(first, second, user.id)
+  claim result
+
+  proof own_rows_agree(first, second, user.id, (user.id, monday))
+  effects_agree(
+    edit first,
+    edit second,
+    user.id,
+    db => promising.report(user, edit db, now, monday, outcome),
+  )
+}
+
+pub fn write_note_keeps_secrets(
+  edit first: State,
+  edit second: State,
+  user: User,
+  now: Now,
+  seen: Seen<Subject>,
+  text: NoteText,
+) -> ProofOnly<Bool> fails nothing {
+  proved require look_alike(first, second, user.id)
+  claim result
+
+  effects_agree(
+    edit first,
+    edit second,
+    user.id,
+    db => check_ins.write_note(user, edit db, now, seen, text),
+  )
+}
+
+pub fn mark_keeps_secrets(
+  edit first: State,
+  edit second: State,
+  user: User,
+  now: Now,
+  seen: Seen<Subject>,
+  outcome: Outcome,
+  last_word: NoteText?,
+) -> ProofOnly<Bool> fails nothing {
+  proved require look_alike(first, second, user.id)
+  claim result
+
+  effects_agree(
+    edit first,
+    edit second,
+    user.id,
+    db => check_ins.mark(user, edit db, now, seen, outcome, last_word),
+  )
+}
+
+pub fn set_goal_keeps_secrets(
+  edit first: State,
+  edit second: State,
+  user: User,
+  change: Edit<Goal>,
+) -> ProofOnly<Bool> fails nothing {
+  proved require look_alike(first, second, user.id)
+  claim result
+
+  effects_agree(edit first, edit second, user.id, db => goals.set(user, edit db, change))
+}
+
+// The clubs still look alike afterward, so a series of these calls learns no more than one does.
+fn effects_agree<T, E>(
+  edit first: State,
+  edit second: State,
+  user_id: Str,
+  send: fn(edit State) -> T fails E,
+) -> ProofOnly<Bool> {
+  (in_first, in_second) = (reply(() => send(edit first)), reply(() => send(edit second)))
+  proof_only(identical(in_first, in_second) and look_alike(first, second, user_id))
 }

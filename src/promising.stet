@@ -8,36 +8,38 @@ import ./access
 import ./cards { Subject }
 import ./promise { Promise, Words }
 import ./state { PromiseKey, State }
-import ./weeks
+import ./weeks { Week }
 
 pub type Outcome = promise.Outcome
 
 export mutation make(user: User, edit db: State, now: Now, monday: Date, words: Words) {
-  spec coming = weeks.this_and_next(now, old db.time_zone)
+  spec open_week = week_to_promise_for(monday, now, old db.time_zone)
   spec is_free = (old db).promises.row((user.id, monday)) is none
-  claim succeeds
-    == (db.ring.has(user.id)
-      and is_free
-      and coming.any(it => it.monday == monday and now < it.ends))
-  claim if succeeds {
-    db.promise_at((user.id, monday)) is some(made)
-      and identical(made, Promise { week: made.week, words })
-      and (identical(made.week, coming[0]) or identical(made.week, coming[1]))
+  claim succeeds == (db.ring.has(user.id) and is_free and open_week is not none)
+  claim if succeeds and open_week is some(chosen) {
+    db.has_just_saved(old db, (user.id, monday), Promise { week: chosen, words })
   }
 
   access.check_is_seated(db, user)
-  week = weeks.this_and_next(now, db.time_zone)
-      .first_where(it => it.monday == monday and now < it.ends)
+  week = week_to_promise_for(monday, now, db.time_zone)
     else fail calls.invalid("You can only make a promise for this week or the next.")
 
-  prove identical(week, coming[0]) or identical(week, coming[1])
   key: PromiseKey = (user.id, monday)
   if db.promises.has(key) {
     fail calls.invalid("You've already made a promise for that week.")
   }
 
   db.promises.insert(key, Private(user.id, Promise { week, words }))
-  prove identical(db.promise_at(key), some(Promise { week, words }))
+}
+
+fn week_to_promise_for(monday: Date, now: Moment, zone: Str) -> Week? {
+  spec coming = weeks.this_and_next(now, zone)
+  claim (result is not none) == coming.any(week => week.monday == monday and now < week.ends)
+  claim if result is some(week) {
+    coming.has(week) and week.monday == monday and now < week.ends
+  }
+
+  weeks.this_and_next(now, zone).first_where(week => week.monday == monday and now < week.ends)
 }
 
 export mutation reword(
@@ -53,7 +55,13 @@ export mutation reword(
     }
   }
 
-  claim if succeeds { db.promise_at((user.id, monday))?.words == result }
+  claim if succeeds and (old db).promise_at((user.id, monday)) is some(was) {
+    if result == was.words {
+      identical(db, old db)
+    } else {
+      db.has_just_saved(old db, (user.id, monday), Promise { ..was, words: result, report: none })
+    }
+  }
 
   key: PromiseKey = (user.id, monday)
   saved = access.promise_for(db, user, key, :change, now)
@@ -91,8 +99,8 @@ export mutation report(user: User, edit db: State, now: Now, monday: Date, outco
     succeeds == (was.mark is none and was.week.timing(now) is not :ahead)
   }
 
-  claim if succeeds {
-    db.promise_at((user.id, monday)) is some(reported) and reported.report == outcome
+  claim if succeeds and (old db).promise_at((user.id, monday)) is some(was) {
+    db.has_just_saved(old db, (user.id, monday), Promise { ..was, report: outcome })
   }
 
   key: PromiseKey = (user.id, monday)

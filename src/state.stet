@@ -206,6 +206,14 @@ pub spec fn State.promise_at(self, key: PromiseKey) -> Promise? {
   try stored.read(private_rows.read_as(stored.owner))
 }
 
+// Whether this promise has been saved since `before`, and nothing else has changed.
+pub spec fn State.has_just_saved(self, before: State, key: PromiseKey, saved: Promise) -> Bool {
+  identical(@promise_at(key), some(saved))
+    and @promises.row(key)?.owner == key.0
+    and @promises.differs_only_at(before.promises, key)
+    and identical(self, State { ..before, promises: @promises })
+}
+
 pub proof fn new_state_is_valid() { claim State {}.is_valid() }
 
 pub proof fn nobody_has_two_promises_for_one_week(db: State, key: PromiseKey, other: PromiseKey) {
