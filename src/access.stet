@@ -60,6 +60,30 @@ pub spec fn visible_goal(db: State, user_id: Str, author: Str) -> Goal? {
   try stored.read(private_rows.read_as(stored.owner))
 }
 
+// A promise must reach no third person, and mustn't be lost as the ring changes.
+pub proof fn no_third_person_reads_a_promise(
+  db: State,
+  key: PromiseKey,
+  reader: Text,
+  other: Text,
+) {
+  require reader != key.0 and visible_promise(db, reader, key) is not none
+
+  // Someone who has left reads nobody's promise, and nobody reads theirs.
+  claim db.ring.has(reader) and db.ring.has(key.0)
+  claim if other != key.0 and other != reader { visible_promise(db, other, key) is none }
+}
+
+pub proof fn no_open_promise_goes_unseen(db: State, key: PromiseKey) {
+  require db.ring.seats.size >= 2 and db.ring.has(key.0)
+
+  claim if db.promise_at(key) is some(saved) and saved.mark is none {
+    db.ring.watcher_of(key.0) is some(watcher)
+      and watcher != key.0
+      and visible_promise(db, watcher, key) == saved
+  }
+}
+
 fn is_author_or_watcher(db: State, user: User, author: Str) -> Bool {
   claim result == (author == user.id or db.ring.watched_by(user.id) == author)
 

@@ -22,13 +22,17 @@ import ./waiting
 spec fn look_alike(first: State, second: State, user_id: Str) -> Bool {
   first.is_valid()
     and second.is_valid()
-    and identical(second, State { ..first, promises: second.promises, goals: second.goals })
+    and have_same_public_data(first, second)
     and every key: PromiseKey {
       identical(visible_promise(first, user_id, key), visible_promise(second, user_id, key))
     }
     and every author: Text {
       visible_goal(first, user_id, author) == visible_goal(second, user_id, author)
     }
+}
+
+spec fn have_same_public_data(first: State, second: State) -> Bool {
+  identical(second, State { ..first, promises: second.promises, goals: second.goals })
 }
 
 // A refusal can give a secret away too.
@@ -268,8 +272,112 @@ fn effects_agree<T, E>(
   edit first: State,
   edit second: State,
   user_id: Str,
-  send: fn(edit State) -> T fails E,
+  change: fn(edit State) -> T fails E,
 ) -> ProofOnly<Bool> {
-  (in_first, in_second) = (reply(() => send(edit first)), reply(() => send(edit second)))
+  (in_first, in_second) = (reply(() => change(edit first)), reply(() => change(edit second)))
   proof_only(identical(in_first, in_second) and look_alike(first, second, user_id))
+}
+
+// ## What others learn from those mutations
+
+pub type PrivateWrite =
+  | make(monday: Date, words: Words)
+  | reword(monday: Date, change: Edit<Words>)
+  | withdraw(seen: Seen<Subject>)
+  | report(monday: Date, outcome: Outcome?)
+  | write_note(seen: Seen<Subject>, text: NoteText)
+  | mark(seen: Seen<Subject>, outcome: Outcome, last_word: NoteText?)
+  | set_goal(change: Edit<Goal>)
+
+// Each changes just the promise that it names, or a goal, and so copies nothing to where others
+// could read it. A check-in also restarts a clock in the ring, as `State.rules` says.
+pub fn private_writes_stay_private(
+  edit db: State,
+  user: User,
+  now: Now,
+  sent: PrivateWrite,
+) -> ProofOnly<Bool> fails nothing {
+  claim result
+
+  _ = reply(() => match sent {
+    :make(monday, words) => promising.make(user, edit db, now, monday, words)
+    :reword(monday, change) => { _ = promising.reword(user, edit db, now, monday, change) }
+    :withdraw(seen) => promising.withdraw(user, edit db, now, seen)
+    :report(monday, outcome) => promising.report(user, edit db, now, monday, outcome)
+    :write_note(seen, text) => check_ins.write_note(user, edit db, now, seen, text)
+    :mark(seen, outcome, last_word) => check_ins.mark(user, edit db, now, seen, outcome, last_word)
+    :set_goal(change) => { _ = goals.set(user, edit db, change) }
+  })
+
+  proof_only(
+    if key_named(sent, user.id) is some(key) {
+      db.promises.differs_only_at(old db.promises, key)
+        and identical(db, State { ..old db, promises: db.promises, ring: db.ring })
+    } else {
+      identical(db, State { ..old db, goals: db.goals })
+    }
+  )
+}
+
+spec fn key_named(sent: PrivateWrite, user_id: Text) -> PromiseKey? {
+  match sent {
+    :make(monday, _) | :reword(monday, _) | :report(monday, _) => (user_id, monday)
+    :withdraw(seen) => (user_id, seen.value.monday)
+    :write_note(seen, _) | :mark(seen, _, _) => (seen.value.author, seen.value.monday)
+    :set_goal(_) => none
+  }
+}
+
+// ## Other mutations
+
+// These are the rest of those that take `db`, apart from the ones that manage accounts.
+pub type PublicWrite =
+  | ask(greeting: Greeting)
+  | take_back
+  | admit(staff: Staff, id: Text)
+  | decline(staff: Staff, id: Text)
+  | leave
+  | remove(staff: Staff, id: Text)
+  | rename(change: Edit<UserName>)
+  | set_wants_email(is_wanted: Bool)
+  | choose_zone(staff: Staff, change: Edit<Text?>)
+
+// They don't depend on any promise or goal, even the caller's own, and they change none.
+pub fn public_writes_keep_secrets(
+  edit first: State,
+  edit second: State,
+  edit first_tx: Tx,
+  edit second_tx: Tx,
+  user: User,
+  sent: PublicWrite,
+) -> ProofOnly<Bool> fails nothing {
+  proved require have_same_public_data(first, second) and identical(first_tx, second_tx)
+  claim result
+
+  in_first = reply(() => send(edit first, edit first_tx, user, sent))
+  in_second = reply(() => send(edit second, edit second_tx, user, sent))
+  proof_only(
+    identical(in_first, in_second)
+      and have_same_public_data(first, second)
+      and identical(first.promises, old first.promises)
+      and identical(first.goals, old first.goals)
+  )
+}
+
+type Answer = done | placed(waiting.Placement?) | named(UserName) | zone(Text?)
+
+fn send(edit db: State, edit tx: Tx, user: User, sent: PublicWrite) -> Answer {
+  match sent {
+    :ask(greeting) => waiting.ask(edit db, edit tx, greeting)
+    :take_back => waiting.take_back(edit db, edit tx)
+    :admit(staff, id) => return :placed(waiting.admit(staff, edit db, edit tx, id))
+    :decline(staff, id) => waiting.decline(staff, edit db, id)
+    :leave => circle.leave(edit db, edit tx)
+    :remove(staff, id) => circle.remove(staff, edit db, id)
+    :rename(change) => return :named(account.rename(user, edit db, change))
+    :set_wants_email(is_wanted) => account.set_wants_email(user, edit db, tx.now, is_wanted)
+    :choose_zone(staff, change) => return :zone(time_zone.choose(staff, edit db, change))
+  }
+
+  :done
 }
