@@ -2,7 +2,7 @@ import server/access_test { Customer }
 import server/scenarios { anonymous }
 import server/two_worlds
 import ./account { joined, signed_in }
-import ./helpers { asking, monday, own_promise, seated, trio, watched_promise }
+import ./helpers { asking, demonstrate_writes, monday, own_promise, seated, trio, watched_promise }
 import ./main { play }
 import ./people { invited }
 import ./promising
@@ -26,6 +26,7 @@ test "each route keeps users apart" with scenarios {
 test "only organizers can tell what a member's email address is" with scenarios {
   set_time_limit(5m)
   two_worlds.run(play, worlds => {
+    demonstrate_writes()
     (admin, (bo, _)) = (signed_in("admin"), invited("bo"))
     _ = worlds.secretly_either(
       owner: admin,

@@ -1,13 +1,15 @@
 // What the scenes share.
-import calls { Seen }
+import calls { Edit, Seen }
 import time { Date }
 import server/scenarios { TestClient, wait }
 import ./account { joined, signed_in }
 import ./cards { Subject }
 import ./circle
+import ./goals
 import ./home
-import ./people { id_of }
+import ./people { id_of, invited }
 import ./promising
+import ./time_zone { from_utc_to }
 import ./waiting
 
 pub data Player { client: TestClient, id: Text }
@@ -68,4 +70,27 @@ pub fn trio_with_promise() -> (TestClient, TestClient, TestClient) {
   (ann, bo, cy) = trio()
   bo.send(Server.promising.make(monday(0), "Run twice"))
   (ann, bo, cy)
+}
+
+// `two_worlds` makes up an outsider's writes from those that worked in the scene. So this has a
+// passer-by use the ones that it can't guess, while the ring is still empty.
+pub fn demonstrate_writes() {
+  (admin, (gus, id)) = (signed_in("admin"), invited("gus"))
+  _ = admin.send(from_utc_to("UTC"))
+  _ = gus.send(Server.account.rename(Edit.of("gus", "gus")))
+  _ = gus.send(Server.goals.set(Edit.of("", "")))
+  gus.send(Server.waiting.ask(""))
+  gus.send(Server.waiting.take_back())
+  gus.send(Server.waiting.ask(""))
+  admin.send(Server.waiting.decline(id))
+
+  gus.send(Server.waiting.ask(""))
+  _ = admin.send(Server.waiting.admit(id))
+  gus.send(Server.promising.make(monday(0), "Rest"))
+  _ = gus.send(Server.promising.reword(monday(0), Edit.of("Rest", "Rest")))
+  gus.send(Server.circle.leave())
+
+  gus.send(Server.waiting.ask(""))
+  _ = admin.send(Server.waiting.admit(id))
+  admin.send(Server.circle.remove(id))
 }

@@ -1,35 +1,53 @@
 // Each test plays a scene twice, changing only a secret, and fails if any route then sends an
 // outsider something different. That catches a leak through a count or a refusal too.
-import calls { Seen }
-import server/scenarios { TestClient, anonymous }
+import calls { Edit, Seen }
+import server/scenarios { Reply, TestClient, anonymous }
 import server/two_worlds
 import ./account { signed_in }
 import ./cards { Subject }
 import ./check_ins
 import ./circle
 import ./goals
-import ./helpers { asking, links, monday, seated, trio, trio_with_promise, watched_promise }
+import ./helpers {
+  asking, demonstrate_writes, links, monday, own_promise, seated, trio, trio_with_promise,
+  watched_promise,
+}
 import ./main { play }
 import ./people { id_of }
 import ./promising
+import ./reset
+import ./time_zone { from_utc_to }
+import ./waiting
 
 with scenarios
 
-// Has an outsider answer a promise whose author, week and words they've guessed.
+// Has an outsider try the writes, having guessed a promise's author, week and words, and their
+// goal.
 fn try_guess(outsider: TestClient, author: Str) {
   id = id_of(signed_in("admin"), author)
   guess = Seen.of(Subject { author: id, monday: monday(0), words: "Run twice", report: none })
   expect outsider.send(Server.check_ins.write_note(guess, "Hi")) fails _
   expect outsider.send(Server.check_ins.mark(guess, :kept, none)) fails _
+  expect outsider.send(Server.promising.withdraw(guess)) fails _
+  expect outsider.send(Server.promising.reword(monday(0), Edit.of("Run twice", "Rest"))) fails _
+  expect outsider.send(Server.goals.set(Edit.of("A marathon", "A nap"))) fails _
+  expect outsider.send(Server.reset.set_password("Run twice", "a-password")) fails _
+
+  // Some outsiders may do these. Either way, both worlds have to give the same reply.
+  _ = outsider.post_call(Server.goals.set(Edit.of("", "A nap")))
+  _ = outsider.post_call(from_utc_to("Europe/London"))
+  _ = outsider.post_call(Server.waiting.decline(id))
+  _ = outsider.post_call(Server.waiting.take_back())
 }
 
 test "nobody but their watcher can tell that a member has a promise or a goal" {
   set_time_limit(5m)
   two_worlds.run(play, worlds => {
+    demonstrate_writes()
     (ann, bo, cy) = trio()
     outsiders = [cy, signed_in("admin"), asking("Di").client, anonymous()]
     _ = worlds.secretly(owner: ann, outsiders: outsiders, () => {
-      _ = bo.send(Server.goals.set(calls.Edit.of("", "A marathon")))
+      _ = bo.send(Server.goals.set(Edit.of("", "A marathon")))
       bo.post_call(Server.promising.make(monday(0), "Run twice"))
     })
 
@@ -40,6 +58,7 @@ test "nobody but their watcher can tell that a member has a promise or a goal" {
 test "a watcher who was replaced by a newcomer learns nothing more of the promise" {
   set_time_limit(5m)
   two_worlds.run(play, worlds => {
+    demonstrate_writes()
     (_, bo, cy) = trio()
     cy.send(Server.promising.make(monday(0), "Run twice"))
     di = seated("Di")
@@ -56,6 +75,7 @@ test "a watcher who was replaced by a newcomer learns nothing more of the promis
 test "neither a new watcher nor an admin can tell how an earlier promise was marked" {
   set_time_limit(5m)
   two_worlds.run(play, worlds => {
+    demonstrate_writes()
     (ann, bo, cy) = trio_with_promise()
     bo.send(Server.promising.report(monday(0), :missed))
     seen = watched_promise(ann)
@@ -68,5 +88,52 @@ test "neither a new watcher nor an admin can tell how an earlier promise was mar
 
     ann.send(Server.circle.leave())
     try_guess(cy, "Bo")
+  })
+}
+
+type Departure = leaves | is_removed
+
+fn depart(member: TestClient, name: Str, how: Departure) {
+  admin = signed_in("admin")
+  match how {
+    :leaves => member.send(Server.circle.leave())
+    :is_removed => admin.send(Server.circle.remove(id_of(admin, name)))
+  }
+}
+
+// Bo changes all that he can about the promise that Ann has read, and makes another.
+fn carry_on(bo: TestClient) -> Reply {
+  _ = bo.send(Server.goals.set(Edit.of("", "A marathon")))
+  _ = bo.send(Server.promising.reword(monday(0), Edit.of("Run twice", "Run once")))
+  bo.send(Server.promising.report(monday(0), :missed))
+  bo.send(Server.check_ins.write_note(own_promise(bo), "My knee hurts"))
+  bo.post_call(Server.promising.make(monday(1), "See a doctor"))
+}
+
+test "a watcher who has left, or was removed, learns nothing more of the promise" {
+  set_time_limit(5m)
+  how = each(Departure.leaves, :is_removed)
+  two_worlds.run(play, worlds => {
+    demonstrate_writes()
+    (ann, bo, cy) = trio_with_promise()
+    depart(ann, "Ann", how)
+    _ = worlds.secretly(owner: cy, outsiders: [copy ann], () => {
+      _ = carry_on(bo)
+      cy.post_call(Server.check_ins.mark(watched_promise(cy), :missed, "Get well"))
+    })
+
+    try_guess(ann, "Bo")
+  })
+}
+
+test "once an author has left, or was removed, their last watcher learns nothing more" {
+  set_time_limit(5m)
+  how = each(Departure.leaves, :is_removed)
+  two_worlds.run(play, worlds => {
+    demonstrate_writes()
+    (ann, bo, _) = trio_with_promise()
+    depart(bo, "Bo", how)
+    _ = worlds.secretly(owner: bo, outsiders: [copy ann], () => carry_on(bo))
+    try_guess(ann, "Bo")
   })
 }
