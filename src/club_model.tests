@@ -1,0 +1,133 @@
+// A plain model of NOTES.md, for history.tests. It shares no logic with the server. It keeps each
+// member's watcher where the server keeps a list, and it numbers the weeks.
+import server/scenarios { checkpoint }
+import ./helpers { monday }
+import ./promise { Outcome, Words }
+
+pub const names: List<Text> = ["Ann", "Bo", "Cy", "Di", "Ed"]
+
+// People are numbered as in `names`. Someone who is alone is linked to themselves.
+pub data Link { watcher: Int, quiet_since: Moment }
+pub data Slot { author: Int, week: Int }
+
+pub data Verdict { outcome: Outcome, watcher: Int, at: Moment }
+
+pub data Pledge {
+  words: Words,
+  writers: List<Int> = [],
+  report: Outcome? = none,
+  mark: Verdict? = none,
+}
+
+pub data Club {
+  links: Map<Int, Link> = Map(),
+  asking: Set<Int> = Set(),
+  pledges: Map<Slot, Pledge> = Map(),
+}
+
+pub type Move = ask | admit | decline | leave | remove | make | reword | withdraw | report | note | mark
+
+// The organizer admits, declines or removes `person`, who makes any other move themselves.
+pub data Step { move: Move, person: Int, slot: Slot, words: Words, outcome: Outcome }
+
+pub fn server_time() -> Moment { Moment.checked_from_ms(checkpoint().at) else never }
+
+pub fn this_week() -> Int { (server_time() - monday(0).start_of_day()).ms() / 168h.ms() }
+
+pub fn Club.watcher_of(self, person: Int) -> Int? {
+  watcher = try @links.get(person)?.watcher
+  if watcher == person { none } else { watcher }
+}
+
+pub fn Club.watched_by(self, person: Int) -> Int? {
+  try @links.keys().first_where(other => @watcher_of(other) == person)
+}
+
+pub fn Club.allows(self, step: Step) -> Bool {
+  Step { move, person, slot, outcome, .. } = step
+  match move {
+    :ask => return not @links.has(person)
+    :admit | :decline => return @asking.has(person)
+    :leave | :remove => return @links.has(person)
+    :make => return @links.has(person) and not @pledges.has(slot) and 0 <= slot.week - this_week() <= 1
+    else => {}
+  }
+
+  pledge = @pledges.get(slot) else return false
+  (has_begun, is_over) = (slot.week <= this_week(), slot.week < this_week())
+  is_watcher = @watcher_of(slot.author) == person
+  pledge.mark is none and match move {
+    :report => has_begun
+    :note => is_watcher or person == slot.author
+    :mark => is_watcher and has_begun and (outcome is :kept or is_over or pledge.report == :missed)
+    else => not is_over and pledge.writers.all(writer => writer == person)
+  }
+}
+
+// `listed` is the order of the ring's screen, which settles a tie.
+pub fn Club.apply(edit self, step: Step, now: Moment, listed: [Int]) {
+  Step { move, person, slot, words, outcome } = step
+  match move {
+    :ask => _ = @asking.add(person)
+    :admit => @seat(person, now, listed)
+    :decline => _ = @asking.swap_remove(person)
+    :leave | :remove => @unseat(person)
+    :make => @pledges[slot] = Pledge { words }
+    :reword => @pledges[slot] = Pledge { words, writers: @pledges.get(slot)?.writers else never }
+    :withdraw => _ = @pledges.swap_remove(slot)
+    :report | :note | :mark => {
+      edit pledge = @pledges.get(slot) else never
+      match move {
+        :report => pledge.report = outcome
+        :note => pledge.writers.push(person)
+        else => pledge.mark = Verdict { outcome, watcher: person, at: now }
+      }
+
+      if person != slot.author { @links[slot.author] = Link { watcher: person, quiet_since: now } }
+    }
+  }
+}
+
+fn Club.seat(edit self, newcomer: Int, now: Moment, listed: [Int]) {
+  _ = @asking.swap_remove(newcomer)
+  overlooked = listed.min_by(person => @links.get(person)?.quiet_since else never) else newcomer
+  @links[newcomer] = Link { watcher: @links.get(overlooked)?.watcher else newcomer, quiet_since: now }
+  @links[overlooked] = Link { watcher: newcomer, quiet_since: now }
+}
+
+fn Club.unseat(edit self, leaver: Int) {
+  heir = @links.swap_remove(leaver)?.watcher else never
+  for _, edit link in @links {
+    if link.watcher == leaver { link.watcher = heir }
+  }
+}
+
+// What a card says, with names in place of numbers.
+pub data Shown { week: Int, words: Text, writers: List<Text>, report: Outcome?, mark: (Outcome, Text)? }
+
+pub fn Club.journal(self, author: Int) -> List<Shown> { @cards_of(author, (_, _) => true).reversed() }
+
+pub fn Club.first_screen(self, reader: Int, author: Int) -> List<Shown> {
+  @cards_of(author, (week, mark) => {
+    (reader == author or reader == mark.watcher)
+      and (week >= this_week() or server_time() - mark.at < 72h)
+  })
+}
+
+// These are oldest first, and include all the open ones.
+fn Club.cards_of(self, author: Int, shows_marked: fn(Int, Verdict) -> Bool) -> List<Shown> {
+  var found = List<Shown>()
+  for slot, pledge in @pledges {
+    if slot.author != author { continue }
+    if pledge.mark is some(verdict) and not shows_marked(slot.week, verdict) { continue }
+    found.push(Shown {
+      week: slot.week,
+      words: pledge.words,
+      writers: pledge.writers.map(writer => names[writer]),
+      report: pledge.report,
+      mark: pledge.mark.map(mark => (mark.outcome, names[mark.watcher])),
+    })
+  }
+
+  found.sorted_by(card => card.week)
+}
