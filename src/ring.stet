@@ -26,7 +26,7 @@ fn has_no_repeats(seats: [Seat]) -> Bool {
 
 // ## Who watches whom
 
-fn Ring.position(self, member: Str) -> Int? {
+pub fn Ring.position(self, member: Str) -> Int? {
   claim if result is some(at) { 0 <= at < @seats.size and @seats[at].member == member }
   claim every at in 0..@seats.size {
     if @seats[at].member == member { result == at }
@@ -68,10 +68,20 @@ pub fn Ring.most_overlooked(self) -> Text? {
 
 // ## Changes
 
+// Whether those who are in both rings are listed in the same order.
+pub spec fn Ring.is_in_same_order(self, other: Ring) -> Bool {
+  every j in 0..@seats.size {
+    every i in 0..j {
+      if other.position(@seats[i].member) is some(a) and other.position(@seats[j].member) is some(b) { a <= b }
+    }
+  }
+}
+
 pub fn Ring.admit(edit self, newcomer: Str, now: Moment) {
   proved require not @has(newcomer)
 
   claim never panics
+  claim @is_in_same_order(old self)
   claim every member: Text {
     @has(member) == (member == newcomer or (old self).has(member))
   }
@@ -110,6 +120,7 @@ pub fn Ring.admit(edit self, newcomer: Str, now: Moment) {
 
 pub fn Ring.remove(edit self, leaver: Str) {
   claim never panics
+  claim @is_in_same_order(old self)
   claim every member: Text {
     @has(member) == (member != leaver and (old self).has(member))
   }
@@ -139,6 +150,7 @@ pub fn Ring.remove(edit self, leaver: Str) {
 // Records that this member's watcher has just checked in on them.
 pub fn Ring.check_in_on(edit self, member: Str, now: Moment) {
   claim never panics
+  claim @is_in_same_order(old self)
   claim if @has(member) { @quiet_since(member) == now }
   claim every other: Text {
     if other != member { @quiet_since(other) == (old self).quiet_since(other) }

@@ -23,6 +23,21 @@ pub fn is_not_reordered(before: Ring, after: Ring) -> Bool {
   })
 }
 
+// That leaves open who inherits if several leave in one change, and which link wins a tie. This
+// settles both.
+pub fn keeps_seating_order(before: Ring, after: Ring) -> Bool {
+  claim result == after.is_in_same_order(before)
+
+  were_at = after.seats.map(seat => before.position(seat.member))
+  for later, later_was in were_at {
+    for earlier in 0..later {
+      if were_at[earlier] is some(a) and later_was is some(b) and a > b { return false }
+    }
+  }
+
+  true
+}
+
 // Otherwise a member could choose where the next newcomer goes, by making some links look fresh or
 // stale. `has_check_in` says whether this change adds a note or a mark to a member's promise.
 pub fn only_watcher_checks_in(

@@ -115,6 +115,10 @@ pub State is saved_state.Stored {
     kept_order = tx.keeps_rule("a watcher changes only as people come and go", is_in_order)
     proved require kept_order
 
+    is_seated_alike = ring_rules.keeps_seating_order(before.ring, ring)
+    kept_seating = tx.keeps_rule("those who stay keep their order", is_seated_alike)
+    proved require kept_seating
+
     is_own_link = ring_rules.only_watcher_checks_in(before.ring, ring, tx.user_id, member => {
       promise_rules.has_check_in(before, after, member)
     })

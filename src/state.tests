@@ -97,6 +97,19 @@ test "a watcher changes only as people come and go" {
   expect rule_broken_by_seating("ann", organizer, "ann cy bo") == rule
 }
 
+test "those who stay keep their order" {
+  rule = "those who stay keep their order"
+  expect rule_broken_by_seating("bo", 0, "bo cy ann") == rule
+
+  // Here everyone who stays loses their watcher, so no other rule says who inherits them.
+  (stayers, expected) = each(("ann cy ed", none), ("ann ed cy", some(rule)))
+  before = State { ring: ring_of("ann bo cy di ed flo") }
+  var after = copy before, tx = saved_state.fake_tx("olive", Moment.epoch(), organizer)
+  after.ring = ring_of(stayers)
+  saved_state.run_rules(before, after, edit tx)
+  expect tx.broken_rule.map(broken => Text(broken.text())) == expected
+}
+
 const week = weeks.containing(Moment.epoch(), "UTC")
 const open_promise = Promise { week, words: "Run twice" }
 const later = Moment.epoch() + 1h
