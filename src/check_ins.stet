@@ -40,8 +40,10 @@ export mutation mark(
   outcome: Outcome,
   last_word: NoteText?,
 ) {
-  claim if (old db).is_valid() and last_word is none {
-    succeeds == may_answer(old db, user.id, seen, marking(outcome), now)
+  spec asked = if outcome is :kept { Action.mark_kept } else { Action.mark_missed }
+  spec has_room = last_word is none or may_answer(old db, user.id, seen, :write_note, now)
+  claim if (old db).is_valid() {
+    succeeds == (may_answer(old db, user.id, seen, asked, now) and has_room)
   }
 
   claim if succeeds {
