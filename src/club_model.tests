@@ -25,7 +25,18 @@ pub data Club {
   pledges: Map<Slot, Pledge> = Map(),
 }
 
-pub type Move = ask | admit | decline | leave | remove | make | reword | withdraw | report | note | mark
+pub type Move =
+  | ask
+  | admit
+  | decline
+  | leave
+  | remove
+  | make
+  | reword
+  | withdraw
+  | report
+  | note
+  | mark
 
 // The organizer admits, declines or removes `person`, who makes any other move themselves.
 pub data Step { move: Move, person: Int, slot: Slot, words: Words, outcome: Outcome }
@@ -49,7 +60,8 @@ pub fn Club.allows(self, step: Step) -> Bool {
     :ask => return not @links.has(person)
     :admit | :decline => return @asking.has(person)
     :leave | :remove => return @links.has(person)
-    :make => return @links.has(person) and not @pledges.has(slot) and 0 <= slot.week - this_week() <= 1
+    :make =>
+      return @links.has(person) and not @pledges.has(slot) and 0 <= slot.week - this_week() <= 1
     else => {}
   }
 
@@ -83,7 +95,9 @@ pub fn Club.apply(edit self, step: Step, now: Moment, listed: [Int]) {
         else => pledge.mark = Verdict { outcome, watcher: person, at: now }
       }
 
-      if person != slot.author { @links[slot.author] = Link { watcher: person, quiet_since: now } }
+      if person != slot.author {
+        @links[slot.author] = Link { watcher: person, quiet_since: now }
+      }
     }
   }
 }
@@ -91,7 +105,11 @@ pub fn Club.apply(edit self, step: Step, now: Moment, listed: [Int]) {
 fn Club.seat(edit self, newcomer: Int, now: Moment, listed: [Int]) {
   _ = @asking.swap_remove(newcomer)
   overlooked = listed.min_by(person => @links.get(person)?.quiet_since else never) else newcomer
-  @links[newcomer] = Link { watcher: @links.get(overlooked)?.watcher else newcomer, quiet_since: now }
+  @links[newcomer] = Link {
+    watcher: @links.get(overlooked)?.watcher else newcomer,
+    quiet_since: now,
+  }
+
   @links[overlooked] = Link { watcher: newcomer, quiet_since: now }
 }
 
@@ -103,9 +121,17 @@ fn Club.unseat(edit self, leaver: Int) {
 }
 
 // What a card says, with names in place of numbers.
-pub data Shown { week: Int, words: Text, writers: List<Text>, report: Outcome?, mark: (Outcome, Text)? }
+pub data Shown {
+  week: Int,
+  words: Text,
+  writers: List<Text>,
+  report: Outcome?,
+  mark: (Outcome, Text)?,
+}
 
-pub fn Club.journal(self, author: Int) -> List<Shown> { @cards_of(author, (_, _) => true).reversed() }
+pub fn Club.journal(self, author: Int) -> List<Shown> {
+  @cards_of(author, (_, _) => true).reversed()
+}
 
 pub fn Club.first_screen(self, reader: Int, author: Int) -> List<Shown> {
   @cards_of(author, (week, mark) => {

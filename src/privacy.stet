@@ -150,12 +150,18 @@ pub fn make_keeps_secrets(
   claim result
 
   proof own_rows_agree(first, second, user.id, (user.id, monday))
-  effects_agree(
-    edit first,
-    edit second,
-    user.id,
-    db => promising.make(user, edit db, now, monday, words),
-  )
+  in_first = reply(() => promising.make(user, edit first, now, monday, words))
+  in_second = reply(() => promising.make(user, edit second, now, monday, words))
+
+  // These steps keep the search short.
+  prove identical(in_first, in_second)
+  prove have_same_public_data(first, second)
+  prove first.is_valid() and second.is_valid()
+  prove if in_first is :sent(_) {
+    identical(first.promise_at((user.id, monday)), second.promise_at((user.id, monday)))
+  }
+
+  proof_only(identical(in_first, in_second) and look_alike(first, second, user.id))
 }
 
 pub fn reword_keeps_secrets(
@@ -247,12 +253,16 @@ pub fn mark_keeps_secrets(
   proved require look_alike(first, second, user.id)
   claim result
 
-  effects_agree(
-    edit first,
-    edit second,
-    user.id,
-    db => check_ins.mark(user, edit db, now, seen, outcome, last_word),
-  )
+  in_first = reply(() => check_ins.mark(user, edit first, now, seen, outcome, last_word))
+  in_second = reply(() => check_ins.mark(user, edit second, now, seen, outcome, last_word))
+
+  // These steps keep the search short.
+  spec key = (seen.value.author, seen.value.monday)
+  prove identical(in_first, in_second)
+  prove have_same_public_data(first, second)
+  prove first.is_valid() and second.is_valid()
+  prove if in_first is :sent(_) { identical(first.promise_at(key), second.promise_at(key)) }
+  proof_only(identical(in_first, in_second) and look_alike(first, second, user.id))
 }
 
 pub fn set_goal_keeps_secrets(

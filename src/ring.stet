@@ -72,7 +72,10 @@ pub fn Ring.most_overlooked(self) -> Text? {
 pub spec fn Ring.is_in_same_order(self, other: Ring) -> Bool {
   every j in 0..@seats.size {
     every i in 0..j {
-      if other.position(@seats[i].member) is some(a) and other.position(@seats[j].member) is some(b) { a <= b }
+      if other.position(@seats[i].member) is some(a)
+          and other.position(@seats[j].member) is some(b) {
+        a <= b
+      }
     }
   }
 }
