@@ -8,6 +8,7 @@ The brief leaves these open. Each has the answer that the app gives today.
 - **May a watcher read old promises?** Only those that they marked themselves. The brief hands on "any open promise", so a new watcher doesn't get someone's past.
 - **What happens to a leaver's own open promise?** It stays open, and only they can read it. If they come back, their new watcher gets it.
 - **Should an organizer who is in the ring be able to remove people?** They can, since someone who has vanished won't leave by themselves. By removing the person that they watch, they inherit the next, as any watcher would. Everyone in the ring can see that.
+- **May others know that a promise exists?** Members and organizers see when each link was last checked in on, and so that there was a promise then. They learn nothing else of it.
 
 ## Rules that always hold
 ### Who may do what
@@ -22,12 +23,13 @@ The brief leaves these open. Each has the answer that the app gives today.
 - Nobody watches themselves, even if neighbors leave at the same moment. Someone who is alone has no watcher.
 - Only an organizer admits someone, and only someone who has asked.
 - A newcomer goes into the link that has gone longest without a check-in. Nobody chooses the place, and no other link changes.
+- A link's clock restarts at each check-in, and when an admission makes the link. It restarts at the server's time, even if that has been set back. Nothing else moves it.
 - Only you or an organizer can take you out of the ring.
 - When someone leaves, their watcher inherits the person that they were watching, with any open promise. No other link changes.
 
 ### Promises
 - A promise can be read only by its author and their current watcher. That covers its notes, its mark and the author's goal, and organizers are no exception.
-- Nobody has two promises for one week.
+- Only a member of the ring makes a promise, and never for a week that's over. Nobody has two promises for one week.
 - Only its author writes, rewords or withdraws a promise, or says how it went.
 - A promise can't be reworded or withdrawn once a watcher has checked in on it, or once its week is over.
 - Only the author's current watcher marks a promise, so nobody marks their own.

@@ -9,22 +9,40 @@ That needs Node 22.15 or later. Open http://127.0.0.1:8081, sign in as the admin
 
 To check a change, run `stet prove --thorough` and `stet test --thorough --scripts`, whose scripts need Python 3 and Chromium. Run `stet accept` after changing a saved type.
 
-Start reading at src/ring.stet and src/promise.stet, then src/state.stet for the rules and src/access.stet for who sees what. The page starts in site/src/app.stet.
+Start reading at src/ring.stet and src/promise.stet, then src/state.stet for the rules and src/access.stet for who sees what. src/privacy.stet has the proofs about leaks. The page starts in site/src/app.stet.
 
 ## What's proved
+### About saved data
+These are proved for every mutation and job, including any that's added later, and are checked again at each save.
 - With two or more members, everyone watches one other person, is watched by one, and can be reached from anyone else. Nobody watches themselves.
-- A newcomer goes into the link whose last check-in is oldest, and a leaver's watcher inherits the person whom they watched. Nobody else's watcher changes.
-- Only an organizer admits someone, and only if they asked. Only you or an organizer can remove you. Only its watcher, or an admission, restarts a link's clock.
-- A query or a mutation can look inside a saved promise or goal through just one function, which opens it for the author and the current watcher, and for nobody else.
-- Only its author writes a promise, and it can't be reworded or withdrawn once a watcher has checked in or its week is over. Only the current watcher marks it, and never early. A marked promise never changes, and nobody can forge or edit a note.
+- A newcomer goes into the link whose clock is oldest, or in a tie the first of them. Everyone else keeps their order, so a leaver's watcher inherits the person whom they watched.
+- A link's clock restarts when an admission makes that link, or when its watcher writes a note on that person's promise or marks it. It restarts at that moment, and nothing else moves it.
+- Only an organizer admits someone, and only if they asked. Only you or an organizer can remove you.
+- Only a member of the ring makes a promise, never for a week that's over, and nobody has two for one week.
+- Only its author writes a promise, and it can't be reworded or withdrawn once a watcher has checked in or its week is over. Only the current watcher marks it, and never early. A marked promise never changes. Nobody can forge or edit a note, or add more than 50 to a promise.
+- Only you set your goal, or turn your emails on or off. Only you or an organizer can set your name, and only an organizer the time zone.
 
-The rules about saved data are proved for every mutation, and checked again at each save. The proofs trust Stet's store, including that it saves changes one at a time.
+### About who can read what
+- A query or a mutation can look inside a saved promise or goal through just one function, which opens it for the author and the current watcher, and for nobody else.
+- Looking up someone's promises gives their author all of them, and their watcher the open ones and those that this watcher marked. Anyone else gets none. So a new watcher doesn't get what someone else marked, a leaver reads nobody else's, and nobody reads theirs.
+- No reply or refusal depends on a promise or a goal that its caller may not read, or on whether there is one. A mutation changes no promise but the one that it names, and copies none to another table.
+
+That last proof covers only the exports that src/privacy.stet lists. Today it leaves out `waiting.list`, `account.is_admin`, joining, signing in, passwords and everything in src/people.stet. It says nothing of emails, panics or how long a reply takes. The links' clocks aren't secret, so members and organizers can tell when someone was checked in on, and therefore that they had a promise.
+
+### About valid requests
+- A valid request to ask for a place, admit, leave, remove or set a goal is carried out. So is one to make, reword, withdraw, report on, write a note on or mark a promise, and what's saved is what was sent. That's proved of each mutation, and not of the sign-in and the route that lead to it.
+
+### Where all of these stop
+The proofs trust Stet's store, including that it saves changes one at a time. They take as given who is signed in, their role, the server's time, and when each week starts and ends. They don't cover the page, or a call that panics.
+
+## What's only checked at run time
+- When the server starts on data that another release saved, it checks that each promise is saved under its own author and week, and otherwise won't start. The proofs about reading and about valid requests rest on that. No other rule is checked against older changes.
 
 ## What's only tested
-- That no reply gives a promise away by some other means, such as a copy, a count or a refusal, and that a new watcher gets the open promises but not the marked ones.
-- That what's allowed goes through, as when a note or a mark restarts its link's clock.
-- Neighbors who leave at once, other races, old screens, lost replies, crashes and restarts.
-- Which week a moment falls in, streaks, emails, accounts, and everything that the page shows.
+- That the routes which the proof leaves out give no promise away. Scenes try the app's routes as a bystander, an admin, a visitor, a new watcher, a watcher who was replaced, has left or was removed, and the last watcher of an author who has left or was removed.
+- Which of the promises that you may read are on the first screen and in the journal, and that each card shows what was saved. Drawn histories of up to ten weeks, with five people and some restarts, compare what's accepted, and what the screens are sent, with a plain model.
+- Neighbors who leave at once, other races, old screens, lost replies, crashes and restarts. Each simulated race runs in under ten orders.
+- Which week a moment falls in, in every zone that can be chosen. Streaks, emails, accounts, and everything that the page shows.
 - Size. The largest ring that's tested has 200 members. Checking a change takes time that grows with the square of the ring's size, so it's meant for hundreds of people, and not many thousands.
 
 ## Stet's parts
