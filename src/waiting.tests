@@ -1,11 +1,12 @@
 import tasks
 import test_tabs { open_tab }
-import server/scenarios { anonymous }
+import server/scenarios { anonymous, wait }
 import ./account { join_by_form, signed_in }
-import ./helpers { asking, links, seated, trio }
+import ./helpers { asking, links, monday, seated, trio, watched_words }
 import ./main { play }
-import ./people { invited }
+import ./people { id_of, invited }
 import ./circle
+import ./promising
 
 test "someone creates an account, and asks for a place" with scenarios, test_tabs {
   play(() => {
@@ -35,6 +36,36 @@ test "each newcomer goes into the link that has been quiet for longest" with sce
     placement = signed_in("admin").send(Server.waiting.admit(asking("Di").id))
     expect placement == Placement { watcher: "Bo", watched: "Cy" }
     expect links() == "Ann>Bo Bo>Di Cy>Ann Di>Cy"
+  })
+}
+
+test "a link is still the quietest after a newcomer has left it with no check-in" with scenarios {
+  play(() => {
+    _ = trio()
+    wait(24h * 20)
+    seated("Di").send(Server.circle.leave())
+    expect signed_in("admin").send(Server.circle.members()).all(member => member.quiet_days == 20)
+    _ = seated("Ed")
+    expect links() == "Ann>Bo Bo>Ed Cy>Ann Ed>Cy"
+  })
+}
+
+test "an organizer can't read every promise by joining and leaving over and over" with scenarios {
+  play(() => {
+    ((ann, bo, cy), admin) = (trio(), signed_in("admin"))
+    ann.send(Server.promising.make(monday(0), "Read"))
+    bo.send(Server.promising.make(monday(0), "Run"))
+    cy.send(Server.promising.make(monday(0), "Swim"))
+    var seen = List<Text>()
+    for _ in 0..3 {
+      admin.send(Server.waiting.ask(""))
+      _ = admin.send(Server.waiting.admit(id_of(admin, "admin")))
+      seen += watched_words(admin)
+      admin.send(Server.circle.leave())
+      wait(1s)
+    }
+
+    expect seen == ["Swim", "Swim", "Swim"]
   })
 }
 
