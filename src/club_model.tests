@@ -21,6 +21,7 @@ pub data Pledge {
 
 pub data Club {
   links: Map<Int, Link> = Map(),
+  last_check_ins: Map<Int, Moment> = Map(),  // or when they were admitted, if that's later
   asking: Set<Int> = Set(),
   pledges: Map<Slot, Pledge> = Map(),
 }
@@ -97,6 +98,7 @@ pub fn Club.apply(edit self, step: Step, now: Moment, listed: [Int]) {
 
       if person != slot.author {
         @links[slot.author] = Link { watcher: person, quiet_since: now }
+        @last_check_ins[slot.author] = now
       }
     }
   }
@@ -104,6 +106,7 @@ pub fn Club.apply(edit self, step: Step, now: Moment, listed: [Int]) {
 
 fn Club.seat(edit self, newcomer: Int, now: Moment, listed: [Int]) {
   _ = @asking.swap_remove(newcomer)
+  @last_check_ins[newcomer] = now
   overlooked = listed.min_by(person => @links.get(person)?.quiet_since else never) else newcomer
   @links[newcomer] = Link {
     watcher: @links.get(overlooked)?.watcher else newcomer,
@@ -115,8 +118,10 @@ fn Club.seat(edit self, newcomer: Int, now: Moment, listed: [Int]) {
 
 fn Club.unseat(edit self, leaver: Int) {
   heir = @links.swap_remove(leaver)?.watcher else never
-  for _, edit link in @links {
-    if link.watcher == leaver { link.watcher = heir }
+  for person, edit link in @links {
+    if link.watcher == leaver {
+      link = Link { watcher: heir, quiet_since: @last_check_ins.get(person) else never }
+    }
   }
 }
 

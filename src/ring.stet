@@ -182,6 +182,22 @@ pub proof fn everyone_watches_and_is_watched(ring: Ring, member: Text) {
   claim ring.watcher_of(member) is some(watcher) and ring.watched_by(watcher) == member
 }
 
+// Otherwise someone could join and leave until they had watched everyone, and read every promise.
+pub fn passing_through_is_no_check_in(
+  edit ring: Ring,
+  member: Text,
+  checked_at: Moment,
+  newcomer: Text,
+  now: Moment,
+) {
+  proved require ring.has(member) and not ring.has(newcomer)
+  claim ring.quiet_since(member) == checked_at
+
+  ring.check_in_on(member, checked_at)
+  ring.admit(newcomer, now)
+  ring.remove(newcomer)
+}
+
 // Following the links from any member leads to any other, so there's no second ring.
 pub proof fn there_is_one_ring(ring: Ring, start: Text, goal: Text) {
   require ring.has(start) and ring.has(goal)
