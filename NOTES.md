@@ -4,7 +4,7 @@
 The brief leaves these open. Each has the answer that the app gives today.
 
 - **What is a check-in?** A watcher writing a note on a promise, or marking it. Nothing that the promise's author does counts.
-- **How long has a new link gone without one?** Both of a newcomer's links count from their admission, so that newcomers don't all land in one spot. When someone leaves, the person whom they watched keeps the time that they've already waited.
+- **How long has a new link gone without one?** Both of a newcomer's links count from their admission, so that newcomers don't all land in one spot. When someone leaves, the link that closes up counts from the last time that anyone checked in on the person whom they watched, or else from that person's own admission.
 - **May a watcher read old promises?** Only those that they marked themselves. The brief hands on "any open promise", so a new watcher doesn't get someone's past.
 - **What happens to a leaver's own open promise?** It stays open, and only they can read it. If they come back, their new watcher gets it.
 - **Should an organizer who is in the ring be able to remove people?** They can, since someone who has vanished won't leave by themselves. By removing the person that they watch, they inherit the next, as any watcher would. Everyone in the ring can see that.
@@ -23,7 +23,8 @@ The brief leaves these open. Each has the answer that the app gives today.
 - Nobody watches themselves, even if neighbors leave at the same moment. Someone who is alone has no watcher.
 - Only an organizer admits someone, and only someone who has asked.
 - A newcomer goes into the link that has gone longest without a check-in. Nobody chooses the place, and no other link changes.
-- A link's clock restarts at each check-in, and when an admission makes the link. It restarts at the server's time, even if that has been set back. Nothing else moves it.
+- A link's clock restarts at each check-in, and when an admission makes the link. It restarts at the server's time, even if that has been set back. When a departure closes up a link, its clock goes back to the watched person's last check-in, or their admission. Nothing else moves it.
+- A newcomer who leaves without checking in makes no link look fresher.
 - Only you or an organizer can take you out of the ring.
 - When someone leaves, their watcher inherits the person that they were watching, with any open promise. No other link changes.
 

@@ -16,7 +16,7 @@ Start reading at src/ring.stet and src/promise.stet, then src/state.stet for the
 These are proved for every mutation and job, including any that's added later, and are checked again at each save.
 - With two or more members, everyone watches one other person, is watched by one, and can be reached from anyone else. Nobody watches themselves.
 - A newcomer goes into the link whose clock is oldest, or in a tie the first of them. Everyone else keeps their order, so a leaver's watcher inherits the person whom they watched.
-- A link's clock restarts when an admission makes that link, or when its watcher writes a note on that person's promise or marks it. It restarts at that moment, and nothing else moves it.
+- A link's clock restarts when an admission makes that link, or when its watcher writes a note on that person's promise or marks it. It restarts at that moment. When someone's watcher leaves, their clock goes back to their last check-in, or to their own admission, so a newcomer who passes through can't hide how long they've waited. Nothing else moves a clock.
 - Only an organizer admits someone, and only if they asked. Only you or an organizer can remove you.
 - Only a member of the ring makes a promise, never for a week that's over, and nobody has two for one week.
 - Only its author writes a promise, and it can't be reworded or withdrawn once a watcher has checked in or its week is over. Only the current watcher marks it, and never early. A marked promise never changes. Nobody can forge or edit a note, or add more than 50 to a promise.

@@ -117,5 +117,5 @@ pub fn Change.has_room_for_notes(self) -> Bool {
 // `ring` is the ring as this change leaves it.
 pub fn Change.counts_as_check_in(self, ring: Ring) -> Bool {
   is_check_in = @watcher == @user_id and gains_note_or_mark(@before, @after)
-  not is_check_in or ring.quiet_since(@author) == @now
+  not is_check_in or (ring.quiet_since(@author) == @now and ring.waiting_since(@author) == @now)
 }

@@ -5,8 +5,12 @@
 // rings or a loose end.
 
 // `quiet_since` belongs to the link that leads to this member. It's when their watcher last checked
-// in, or when an admission made that link.
-pub data Seat { member: Text, quiet_since: Moment }
+// in, or when an admission made that link. An admission is no check-in, so `set_aside` keeps the
+// clock that it replaced until there is one.
+pub data Seat { member: Text, quiet_since: Moment, set_aside: Moment? = none }
+
+// When anyone last checked in on this member, or else when they were admitted.
+pub fn Seat.waiting_since(self) -> Moment { @set_aside else @quiet_since }
 
 pub data Ring { seats: List<Seat> = [] } where has_no_repeats(@seats)
 
@@ -52,7 +56,11 @@ pub fn Ring.watcher_of(self, member: Str) -> Text? {
 
 pub fn Ring.quiet_since(self, member: Str) -> Moment? { @seats[try @position(member)].quiet_since }
 
-// Returns the member who has gone longest without a check-in. In a tie, that's the first of them.
+pub fn Ring.waiting_since(self, member: Str) -> Moment? {
+  @seats[try @position(member)].waiting_since()
+}
+
+// Returns the member whose link has been quiet for longest. In a tie, that's the first of them.
 pub fn Ring.most_overlooked(self) -> Text? {
   claim (result is none) == @seats.is_empty()
   claim if result is some(member) {
@@ -111,9 +119,15 @@ pub fn Ring.admit(edit self, newcomer: Str, now: Moment) {
     }
   }
 
+  claim @waiting_since(newcomer) == now
+  claim every member: Text {
+    if member != newcomer { @waiting_since(member) == (old self).waiting_since(member) }
+  }
+
   var seats = @seats, at = 0
   if @most_overlooked() is some(overlooked) {
     at = @position(overlooked) else never
+    seats[at].set_aside = seats[at].waiting_since()
     seats[at].quiet_since = now
   }
 
@@ -139,13 +153,25 @@ pub fn Ring.remove(edit self, leaver: Str) {
     }
   }
 
-  // Everyone who stays keeps the time that they've waited, even if their watcher changes.
+  // Everyone who stays keeps the time that they've waited. The link that closes the gap counts all
+  // of that time, and no other link's clock moves.
   claim every member: Text {
-    if member != leaver { @quiet_since(member) == (old self).quiet_since(member) }
+    if member != leaver { @waiting_since(member) == (old self).waiting_since(member) }
+  }
+
+  claim every member: Text {
+    if (old self).watcher_of(member) == leaver {
+      @quiet_since(member) == (old self).waiting_since(member)
+    } else if member != leaver {
+      @quiet_since(member) == (old self).quiet_since(member)
+    }
   }
 
   at = @position(leaver) else return
   var seats = @seats
+  next = if at == seats.size - 1 { 0 } else { at + 1 }
+  seats[next].quiet_since = seats[next].waiting_since()
+  seats[next].set_aside = none
   _ = seats.remove(at)
   @seats = seats
 }
@@ -154,7 +180,14 @@ pub fn Ring.remove(edit self, leaver: Str) {
 pub fn Ring.check_in_on(edit self, member: Str, now: Moment) {
   claim never panics
   claim @is_in_same_order(old self)
-  claim if @has(member) { @quiet_since(member) == now }
+  claim if @has(member) {
+    @quiet_since(member) == now and @waiting_since(member) == now
+  }
+
+  claim every other: Text {
+    if other != member { @waiting_since(other) == (old self).waiting_since(other) }
+  }
+
   claim every other: Text {
     if other != member { @quiet_since(other) == (old self).quiet_since(other) }
   }
@@ -166,6 +199,7 @@ pub fn Ring.check_in_on(edit self, member: Str, now: Moment) {
   at = @position(member) else return
   var seats = @seats
   seats[at].quiet_since = now
+  seats[at].set_aside = none
   @seats = seats
 }
 
@@ -183,6 +217,7 @@ pub proof fn everyone_watches_and_is_watched(ring: Ring, member: Text) {
 }
 
 // Otherwise someone could join and leave until they had watched everyone, and read every promise.
+// Nothing calls this, since it's only here for its claim.
 pub fn passing_through_is_no_check_in(
   edit ring: Ring,
   member: Text,

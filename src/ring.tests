@@ -17,7 +17,9 @@ test "the first member has no watcher, and the second makes a pair" {
 test "a newcomer splits the quietest link, and both halves start afresh" {
   var ring = ring_of([("ann", 3), ("bo", 1), ("cy", 2)])
   ring.admit("di", on_day(9))
-  expect ring == ring_of([("ann", 3), ("di", 9), ("bo", 9), ("cy", 2)])
+  var expected = ring_of([("ann", 3), ("di", 9), ("bo", 9), ("cy", 2)]).seats
+  expected[2].set_aside = on_day(1)
+  expect ring.seats == expected
 }
 
 test "of links that are equally quiet, the first is split" {
@@ -34,6 +36,19 @@ test "someone whose watcher leaves keeps the time that they've waited" {
   var ring = ring_of([("ann", 3), ("bo", 8), ("cy", 2)])
   ring.remove("bo")
   expect ring.watcher_of("cy") == "ann" and ring.quiet_since("cy") == on_day(2)
+}
+
+test "a wait outlasts any number of newcomers, and ends at a check-in" {
+  var ring = ring_of([("ann", 1)])
+  ring.admit("bo", on_day(5))
+  ring.check_in_on("bo", on_day(6))
+  ring.admit("cy", on_day(7))
+  expect ring.watcher_of("ann") == "cy" and ring.quiet_since("ann") == on_day(7)
+
+  is_checked = each(false, true)
+  if is_checked { ring.check_in_on("ann", on_day(8)) }
+  ring.remove("cy")
+  expect ring == ring_of([("bo", 6), ("ann", if is_checked { 8 } else { 1 })])
 }
 
 test "neighbors can leave in either order" {

@@ -48,17 +48,47 @@ pub fn only_watcher_checks_in(
 ) -> Bool {
   after.seats.all(seat => {
     was = before.quiet_since(seat.member) else return true
-    if seat.quiet_since == was { return true }
+    if seat.quiet_since == was or has_lost_watcher(before, after, seat.member) { return true }
     watcher = after.watcher_of(seat.member) else return false
     not before.has(watcher) or (watcher == user_id and has_check_in(seat.member))
   })
 }
 
-// Both of a newcomer's links start at `now`. Any other clock restarts at `now`, or stays as it was.
+// Both of a newcomer's links start at `now`. Any other clock restarts at `now`, or stays as it was,
+// unless a departure has closed up its link.
 pub fn clocks_start_now(before: Ring, after: Ring, now: Moment) -> Bool {
   after.seats.all(seat => {
     if seat.quiet_since == now { return true }
     has_new_watcher = after.watcher_of(seat.member) is some(watcher) and not before.has(watcher)
-    before.quiet_since(seat.member) == seat.quiet_since and not has_new_watcher
+    if has_new_watcher { return false }
+    before.quiet_since(seat.member) == seat.quiet_since
+      or has_lost_watcher(before, after, seat.member)
   })
+}
+
+// Between them, these two keep comings and goings from hiding how long someone has been neglected.
+pub fn only_check_in_ends_wait(
+  before: Ring,
+  after: Ring,
+  user_id: Str,
+  now: Moment,
+  has_check_in: fn(Str) -> Bool,
+) -> Bool {
+  after.seats.all(seat => {
+    was = before.waiting_since(seat.member) else return seat.waiting_since() == now
+    if seat.waiting_since() == was { return true }
+    seat.waiting_since() == now
+      and before.watcher_of(seat.member) == user_id
+      and has_check_in(seat.member)
+  })
+}
+
+pub fn heir_inherits_wait(before: Ring, after: Ring) -> Bool {
+  after.seats.all(seat => {
+    seat.quiet_since == seat.waiting_since() or not has_lost_watcher(before, after, seat.member)
+  })
+}
+
+fn has_lost_watcher(before: Ring, after: Ring, member: Str) -> Bool {
+  before.watcher_of(member) is some(watcher) and not after.has(watcher)
 }

@@ -130,6 +130,21 @@ pub State is saved_state.Stored {
     kept_clocks = tx.keeps_rule("a link's clock starts at the present moment", start_now)
     proved require kept_clocks
 
+    waits_go_on = ring_rules.only_check_in_ends_wait(
+      before.ring,
+      ring,
+      tx.user_id,
+      tx.now,
+      member => { promise_rules.has_check_in(before, after, member) },
+    )
+
+    kept_waits = tx.keeps_rule("only a check-in ends someone's wait", waits_go_on)
+    proved require kept_waits
+
+    is_inherited = ring_rules.heir_inherits_wait(before.ring, ring)
+    kept_inheritance = tx.keeps_rule("a link that closes up counts the whole wait", is_inherited)
+    proved require kept_inheritance
+
     is_counted = every_change(before, after, tx, change => change.counts_as_check_in(ring))
     kept_counting = tx.keeps_rule("a watcher's note or mark restarts their clock", is_counted)
     proved require kept_counting

@@ -183,11 +183,31 @@ fn admit_di(edit current: State) {
 }
 
 test "inheriting someone doesn't restart their clock" {
-  rule = "only a link's watcher checks in on it"
+  rule = "only a check-in ends someone's wait"
   expect rule_broken_by("ann", organizer, later, current => {
     current.ring.remove("bo")
     current.ring.check_in_on("cy", later)
   }) == rule
+}
+
+test "getting a newcomer for a watcher doesn't end someone's wait" {
+  expect rule_broken_by("olive", organizer, later, current => {
+    admit_di(edit current)
+    current.ring.check_in_on("ann", later)
+  }) == "only a check-in ends someone's wait"
+}
+
+test "a link that closes up counts the whole wait" {
+  rule = "a link that closes up counts the whole wait"
+  (clock, expected) = each<(Moment, Str?)>(
+    (Moment.epoch(), none),
+    (later, some(rule)),
+    (Moment.epoch() - 1h, some(rule)),
+  )
+  cy = Seat { member: "cy", quiet_since: clock, set_aside: Moment.epoch() }
+  expect rule_broken_by("bo", 0, later, current => {
+    current.ring = Ring { seats: [current.ring.seats[0], cy] }
+  }) == expected
 }
 
 test "nobody gets a second promise for a week by saving it under another date" {
