@@ -1,8 +1,10 @@
+import calls { Edit }
 import test_tabs { css }
 import server/scenarios { wait }
 import ./check_ins
-import ./helpers { own_words, seated, trio_with_promise, watched_promise }
+import ./helpers { monday, own_words, seated, trio_with_promise, watched_promise }
 import ./main { play }
+import ./promising
 
 with scenarios, test_tabs
 
@@ -70,5 +72,19 @@ test "a member who is rewording when their watcher checks in is told why it's to
     expect tab.is_visible("Your watcher has checked in, so the promise stands as it is.")
     tab.click("Cancel")
     expect tab.is_visible("Good luck!") and not tab.is_visible("Reword")
+  })
+}
+
+test "a report that arrives late isn't put on a promise that has been reworded" {
+  play(() => {
+    (ann, bo, _) = trio_with_promise()
+    phone = bo.open_tab("/")
+    phone.set_network(:late_request(5s))
+    phone.click("I missed it")
+    _ = bo.send(Server.promising.reword(monday(0), Edit.of("Run twice", "Swim")))
+    wait(40s)
+    expect watched_promise(ann).value.report is none
+    expect ann.send(Server.check_ins.mark(watched_promise(ann), :missed, none)) fails e
+      and e.message == "They still have time to keep it."
   })
 }
