@@ -39,8 +39,9 @@ pub type Move =
   | note
   | mark
 
-// The organizer admits, declines or removes `person`, who makes any other move themselves.
-pub data Step { move: Move, person: Int, slot: Slot, words: Words, outcome: Outcome }
+// The organizer admits, declines or removes `person`, who makes any other move themselves. With
+// `has_old_screen`, they're looking at words that the promise no longer has.
+pub data Step { move: Move, person: Int, slot: Slot, words: Words, outcome: Outcome, has_old_screen: Bool }
 
 pub fn server_time() -> Moment { Moment.checked_from_ms(checkpoint().at) else never }
 
@@ -67,6 +68,7 @@ pub fn Club.allows(self, step: Step) -> Bool {
   }
 
   pledge = @pledges.get(slot) else return false
+  if step.has_old_screen { return false }
   (has_begun, is_over) = (slot.week <= this_week(), slot.week < this_week())
   is_watcher = @watcher_of(slot.author) == person
   pledge.mark is none and match move {
@@ -79,7 +81,7 @@ pub fn Club.allows(self, step: Step) -> Bool {
 
 // `listed` is the order of the ring's screen, which settles a tie.
 pub fn Club.apply(edit self, step: Step, now: Moment, listed: [Int]) {
-  Step { move, person, slot, words, outcome } = step
+  Step { move, person, slot, words, outcome, .. } = step
   match move {
     :ask => _ = @asking.add(person)
     :admit => @seat(person, now, listed)

@@ -93,6 +93,7 @@ fn draw_step(club: Club, edit rng: Rng) -> Step {
     slot: Slot { author, week },
     words,
     outcome: if rng.below(2) == 0 { :kept } else { :missed },
+    has_old_screen: rng.below(8) == 0,
   }
 }
 
@@ -113,10 +114,10 @@ fn take_step(cast: Cast, edit club: Club, step: Step) {
 
 // Even an outsider knows the words here, so only the rules can refuse them.
 fn send_step(cast: Cast, club: Club, step: Step) -> Reply {
-  Step { move, person, slot, words, outcome } = step
+  Step { move, person, slot, words, outcome, has_old_screen } = step
   (client, id, date, pledge) =
     (cast.people[person], cast.ids[person], monday(slot.week), club.pledges.get(slot))
-  was = pledge?.words else words
+  was: Words = if has_old_screen { "Rest" } else { pledge?.words else words }
   seen = Seen.of(Subject {
     author: cast.ids[slot.author],
     monday: date,
