@@ -44,6 +44,7 @@ The brief leaves these open. Each has the answer that the app gives today.
 - If links have been quiet equally long, a newcomer goes into the one that the ring's screen lists first.
 - Disabling an account takes that person out of the ring, or off the waiting list.
 - Someone who has left, or was removed or declined, can ask again.
+- A report, a note, a mark or a withdrawal is refused if the promise's words or report have changed since your screen showed them. A rewording is refused if its words have.
 - A promise has up to 280 characters. Its author and their watcher may each add 50 notes of up to 500. The last word that goes with a mark counts as one.
 - A marked promise stays on the first screen until its week is over, and for at least three days.
 - A streak counts kept promises. A missed one ends it, and so does a past week with no promise. One that's waiting for its mark does neither.

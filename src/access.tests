@@ -77,6 +77,9 @@ fn set_up_users(name: Str) -> Customer {
   ((clerk, _), (leaver, leaver_id)) =
     (invited("clerk-{name}", :organizer), invited("left-{name}", :organizer))
   user.send(Server.promising.make(monday(0), "{name} will walk"))
+  _ = user.send(
+    Server.promising.reword(monday(0), calls.Edit.of("{name} will walk", "{name} will jog"))
+  )
   user.send(Server.promising.withdraw(own_promise(user)))
   user.send(Server.promising.make(monday(0), "{name} will run twice"))
   _ = user.send(Server.goals.set(calls.Edit.of("", "{name}'s marathon")))

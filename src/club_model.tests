@@ -41,7 +41,14 @@ pub type Move =
 
 // The organizer admits, declines or removes `person`, who makes any other move themselves. With
 // `has_old_screen`, they're looking at words that the promise no longer has.
-pub data Step { move: Move, person: Int, slot: Slot, words: Words, outcome: Outcome, has_old_screen: Bool }
+pub data Step {
+  move: Move,
+  person: Int,
+  slot: Slot,
+  words: Words,
+  outcome: Outcome,
+  has_old_screen: Bool = false,
+}
 
 pub fn server_time() -> Moment { Moment.checked_from_ms(checkpoint().at) else never }
 

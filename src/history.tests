@@ -38,6 +38,10 @@ fn play_history(seed: u64, days: Int) -> Set<(Move, Bool)> {
     for _ in 0..8 {
       step = draw_step(club, edit rng)
       _ = tried.add((step.move, club.allows(step)))
+      if club.allows(step) and step.move is :reword | :withdraw | :report | :note | :mark {
+        take_step(cast, edit club, Step { ..step, has_old_screen: true })
+      }
+
       take_step(cast, edit club, step)
       compare_screens(cast, club)
     }
@@ -93,7 +97,6 @@ fn draw_step(club: Club, edit rng: Rng) -> Step {
     slot: Slot { author, week },
     words,
     outcome: if rng.below(2) == 0 { :kept } else { :missed },
-    has_old_screen: rng.below(8) == 0,
   }
 }
 
@@ -134,7 +137,7 @@ fn send_step(cast: Cast, club: Club, step: Step) -> Reply {
     :make => client.post_call(Server.promising.make(date, words))
     :reword => client.post_call(Server.promising.reword(date, Edit.of(was, words)))
     :withdraw => client.post_call(Server.promising.withdraw(seen))
-    :report => client.post_call(Server.promising.report(date, outcome))
+    :report => client.post_call(Server.promising.report(seen, outcome))
     :note => client.post_call(Server.check_ins.write_note(seen, "Hi"))
     :mark => client.post_call(Server.check_ins.mark(seen, outcome, none))
   }

@@ -44,6 +44,7 @@ test "a member reports, takes that back, rewords and withdraws" {
   play(() => {
     (_, bo, _) = trio_with_promise()
     tab = bo.open_tab("/")
+    tab.click("I missed it")
     tab.click("I did it")
     expect tab.texts(css("[aria-pressed=true]")) == ["I did it"]
     wait(1s)

@@ -207,18 +207,18 @@ pub fn report_keeps_secrets(
   edit second: State,
   user: User,
   now: Now,
-  monday: Date,
+  seen: Seen<Subject>,
   outcome: Outcome?,
 ) -> ProofOnly<Bool> fails nothing {
   proved require look_alike(first, second, user.id)
   claim result
 
-  proof own_rows_agree(first, second, user.id, (user.id, monday))
+  proof own_rows_agree(first, second, user.id, (user.id, seen.value.monday))
   effects_agree(
     edit first,
     edit second,
     user.id,
-    db => promising.report(user, edit db, now, monday, outcome),
+    db => promising.report(user, edit db, now, seen, outcome),
   )
 }
 
@@ -294,7 +294,7 @@ pub type PrivateWrite =
   | make(monday: Date, words: Words)
   | reword(monday: Date, change: Edit<Words>)
   | withdraw(seen: Seen<Subject>)
-  | report(monday: Date, outcome: Outcome?)
+  | report(seen: Seen<Subject>, outcome: Outcome?)
   | write_note(seen: Seen<Subject>, text: NoteText)
   | mark(seen: Seen<Subject>, outcome: Outcome, last_word: NoteText?)
   | set_goal(change: Edit<Goal>)
@@ -313,7 +313,7 @@ pub fn private_writes_stay_private(
     :make(monday, words) => promising.make(user, edit db, now, monday, words)
     :reword(monday, change) => { _ = promising.reword(user, edit db, now, monday, change) }
     :withdraw(seen) => promising.withdraw(user, edit db, now, seen)
-    :report(monday, outcome) => promising.report(user, edit db, now, monday, outcome)
+    :report(seen, outcome) => promising.report(user, edit db, now, seen, outcome)
     :write_note(seen, text) => check_ins.write_note(user, edit db, now, seen, text)
     :mark(seen, outcome, last_word) => check_ins.mark(user, edit db, now, seen, outcome, last_word)
     :set_goal(change) => { _ = goals.set(user, edit db, change) }
@@ -331,8 +331,8 @@ pub fn private_writes_stay_private(
 
 spec fn key_named(sent: PrivateWrite, user_id: Text) -> PromiseKey? {
   match sent {
-    :make(monday, _) | :reword(monday, _) | :report(monday, _) => (user_id, monday)
-    :withdraw(seen) => (user_id, seen.value.monday)
+    :make(monday, _) | :reword(monday, _) => (user_id, monday)
+    :withdraw(seen) | :report(seen, _) => (user_id, seen.value.monday)
     :write_note(seen, _) | :mark(seen, _, _) => (seen.value.author, seen.value.monday)
     :set_goal(_) => none
   }

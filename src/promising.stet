@@ -94,16 +94,30 @@ spec fn may_change(saved: Promise, author: Str, now: Moment) -> Bool {
 }
 
 // Tells the watcher how it went. None takes that back.
-export mutation report(user: User, edit db: State, now: Now, monday: Date, outcome: Outcome?) {
-  claim if (old db).is_valid() and (old db).promise_at((user.id, monday)) is some(was) {
-    succeeds == (was.mark is none and was.week.timing(now) is not :ahead)
+export mutation report(
+  user: User,
+  edit db: State,
+  now: Now,
+  seen: Seen<Subject>,
+  outcome: Outcome?,
+) {
+  spec named = (user.id, seen.value.monday)
+  claim if (old db).is_valid() and (old db).promise_at(named) is some(was) {
+    succeeds
+      == (was.mark is none
+        and was.week.timing(now) is not :ahead
+        and seen.value == cards.subject_of(user.id, was))
   }
 
-  claim if succeeds and (old db).promise_at((user.id, monday)) is some(was) {
-    db.has_just_saved(old db, (user.id, monday), Promise { ..was, report: outcome })
+  claim if succeeds and (old db).promise_at(named) is some(was) {
+    db.has_just_saved(old db, named, Promise { ..was, report: outcome })
   }
 
-  key: PromiseKey = (user.id, monday)
+  // Nobody is said to have kept or missed words that they weren't looking at.
+  claim if succeeds { db.promise_at(named)?.words == seen.value.words }
+
+  key: PromiseKey = (user.id, seen.value.monday)
   saved = access.promise_for(db, user, key, :report, now)
+  seen.check_unchanged(cards.subject_of(user.id, saved))
   db.promises.put(key, Private(user.id, Promise { ..saved, report: outcome }))
 }

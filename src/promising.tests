@@ -43,7 +43,7 @@ test "a promise can be reworded or withdrawn until its week is over" {
   play(() => {
     ann = seated("Ann")
     for week in [0, 1] { ann.send(Server.promising.make(monday(week), "Run")) }
-    ann.send(Server.promising.report(monday(0), :kept))
+    ann.send(Server.promising.report(own_promise(ann), :kept))
     as_it_was = own_promise(ann)
     _ = ann.send(Server.promising.reword(monday(0), Edit.of("Run", "Swim")))
     expect ann.send(Server.home.overview()).promises[0].subject.report is none

@@ -29,6 +29,7 @@ fn try_guess(outsider: TestClient, author: Str) {
   expect outsider.send(Server.check_ins.write_note(guess, "Hi")) fails _
   expect outsider.send(Server.check_ins.mark(guess, :kept, none)) fails _
   expect outsider.send(Server.promising.withdraw(guess)) fails _
+  expect outsider.send(Server.promising.report(guess, :missed)) fails _
   expect outsider.send(Server.promising.reword(monday(0), Edit.of("Run twice", "Rest"))) fails _
   expect outsider.send(Server.goals.set(Edit.of("A marathon", "A nap"))) fails _
   expect outsider.send(Server.reset.set_password("Run twice", "a-password")) fails _
@@ -66,7 +67,7 @@ test "a watcher who was replaced by a newcomer learns nothing more of the promis
     _ = worlds.secretly(
       owner: di,
       outsiders: [copy bo],
-      () => cy.post_call(Server.promising.report(monday(0), :missed)),
+      () => cy.post_call(Server.promising.report(own_promise(cy), :missed)),
     )
     try_guess(bo, "Cy")
   })
@@ -77,7 +78,7 @@ test "neither a new watcher nor an admin can tell how an earlier promise was mar
   two_worlds.run(play, worlds => {
     demonstrate_writes()
     (ann, bo, cy) = trio_with_promise()
-    bo.send(Server.promising.report(monday(0), :missed))
+    bo.send(Server.promising.report(own_promise(bo), :missed))
     seen = watched_promise(ann)
     _ = worlds.secretly_either(
       owner: bo,
@@ -105,7 +106,7 @@ fn depart(member: TestClient, name: Str, how: Departure) {
 fn carry_on(bo: TestClient) -> Reply {
   _ = bo.send(Server.goals.set(Edit.of("", "A marathon")))
   _ = bo.send(Server.promising.reword(monday(0), Edit.of("Run twice", "Run once")))
-  bo.send(Server.promising.report(monday(0), :missed))
+  bo.send(Server.promising.report(own_promise(bo), :missed))
   bo.send(Server.check_ins.write_note(own_promise(bo), "My knee hurts"))
   bo.post_call(Server.promising.make(monday(1), "See a doctor"))
 }

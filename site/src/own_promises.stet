@@ -48,12 +48,13 @@ pub view OwnPromise(card: Card) {
 
 // A second press takes the report back.
 view ReportButton(subject: Subject, outcome: Outcome, children: view()) {
+  live decision = calls.deciding_on(subject)
   live is_chosen = subject.report == outcome
 
   <button
     aria-pressed={@is_chosen}
     on.click={
-      await Server.promising.report(subject.monday, if @is_chosen { none } else { outcome })
+      await Server.promising.report(@decision.seen, if @is_chosen { none } else { outcome })
     }
   >
     children()
