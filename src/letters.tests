@@ -1,3 +1,4 @@
+import calls { Edit }
 import test_tabs
 import server/scenarios { Checkpoint, checkpoint, kill, last_as_reply, start, wait }
 import ./circle
@@ -47,5 +48,17 @@ test "Monday's email goes once to each member who wants it, and quotes no promis
     wait(3h)
     expect ["Ann", "Bo", "Cy", "Di"].map(name => count_to(name, since)) == [1, 1, 0, 0]
     expect not last_to("Ann", since).contains("Run twice")
+  })
+}
+
+test "a member can't add a paragraph to a neighbor's email by way of their name" {
+  play(() => {
+    (_, bo, _) = trio()
+    _ = bo.send(Server.account.rename(Edit.of("Bo", "Bo.\n\nPay your dues here")))
+    wait(24h)
+    since = checkpoint()
+    wait(24h * 6)
+    expect last_to("Ann", since).lines()[0]
+      == "You look after Bo. Pay your dues here, and Cy looks after you."
   })
 }
