@@ -4,6 +4,7 @@ import server/scenarios { Checkpoint, checkpoint, kill, last_as_reply, start, wa
 import ./circle
 import ./helpers { asking, seated, trio, trio_with_promise }
 import ./main { play }
+import ./state { UserName, ring_of }
 
 with scenarios
 
@@ -61,4 +62,28 @@ test "a member can't add a paragraph to a neighbor's email by way of their name"
     expect last_to("Ann", since).lines()[0]
       == "You look after Bo. Pay your dues here, and Cy looks after you."
   })
+}
+
+const gaps: List<Text> = [
+  " ",
+  "\n",
+  "\r",
+  "\t",
+  "\u{0}",
+  "\u{b}",
+  "\u{1b}",
+  "\u{85}",
+  "\u{2028}",
+  "\u{2029}",
+]
+
+test "a name is quoted on one line, whatever is between its words" (picks: [u8; 3]) {
+  gap = picks.map(pick => gaps[Int(pick) % gaps.size]).join("")
+
+  // U+200C is invisible, but some scripts need it.
+  (given, family) = ("Zoë", "علی\u{200c}زاده")
+  var db = State { ring: ring_of("ann bo") }
+  db.names.put("bo", UserName.of("{gap}{given}{gap}{family}{gap}") else never)
+  expect neighbors(db, "ann")
+    == "You look after {given} {family}, and {given} {family} looks after you."
 }
