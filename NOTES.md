@@ -48,4 +48,4 @@ The brief leaves these open. Each has the answer that the app gives today.
 - A promise has up to 280 characters. Its author and their watcher may each add 50 notes of up to 500. The last word that goes with a mark counts as one.
 - A marked promise stays on the first screen until its week is over, and for at least three days.
 - A streak counts kept promises. A missed one ends it, and so does a past week with no promise. One that's waiting for its mark does neither.
-- Members get an email from 08:00 on Monday, when they're admitted, and when a neighbor changes, unless they turn email off. No email says anything about a promise. Being declined or removed sends none.
+- Members get an email from 08:00 on Monday, when they're admitted, and when a neighbor changes, unless they turn email off. No email says anything about a promise, and a name in one is put on a single line. Being declined or removed sends none.

@@ -3,6 +3,7 @@
 import error
 import json { Json }
 import smtp
+import unicode
 import server/jobs
 import server/mail
 import server/saved_state { Tx }
@@ -82,5 +83,12 @@ table subject(occasion: Occasion) -> Str {
 fn neighbors(db: State, member: Str) -> Text {
   (some(watcher), some(watched)) = (db.ring.watcher_of(member), db.ring.watched_by(member))
     else return "You're the only one in the ring for now."
-  "You look after {name_of(db, watched)}, and {name_of(db, watcher)} looks after you."
+  "You look after {name_on_one_line(db, watched)}, and {name_on_one_line(db, watcher)} looks after you."
+}
+
+// A name can hold line breaks, with which its owner could add a paragraph in the club's voice.
+fn name_on_one_line(db: State, member: Str) -> Text {
+  name = name_of(db, member)
+  parts = unicode.split_where(name, it => it.is_space() or unicode.category(it) is :control)
+  parts.filter(part => not part.is_empty()).join(" ")
 }
