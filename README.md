@@ -27,7 +27,7 @@ These are proved for every mutation and job, including any that's added later, a
 - Looking up someone's promises gives their author all of them, and their watcher the open ones and those that this watcher marked. Anyone else gets none. So a new watcher doesn't get what someone else marked, a leaver reads nobody else's, and nobody reads theirs.
 - No reply or refusal depends on a promise or a goal that its caller may not read, or on whether there is one. A mutation changes no promise but the one that it names, and copies none to another table.
 
-That last proof covers only the exports that src/privacy.stet lists. Today it leaves out `waiting.list`, `account.is_admin`, joining, signing in, passwords and everything in src/people.stet. It says nothing of emails, panics or how long a reply takes. The links' clocks aren't secret, so members and organizers can tell when someone was checked in on, and therefore that they had a promise.
+That last proof covers only the exports that src/privacy.stet lists. Today it leaves out `waiting.list`, `account.is_admin`, joining, signing in, passwords and everything in src/people.stet. The compiler keeps all of those, the emails and any new export from looking inside a promise or a goal, but not from finding out whether there is one. The proof says nothing of panics or how long a reply takes. The links' clocks aren't secret, so members and organizers can tell when someone was checked in on, and therefore that they had a promise.
 
 ### About valid requests
 - A valid request to ask for a place, admit, leave, remove or set a goal is carried out. So is one to make, reword, withdraw, report on, write a note on or mark a promise, and what's saved is what was sent. That's proved of each mutation, and not of the sign-in and the route that lead to it.
@@ -39,7 +39,7 @@ The proofs trust Stet's store, including that it saves changes one at a time. Th
 - When the server starts on data that another release saved, it checks that each promise is saved under its own author and week, and otherwise won't start. The proofs about reading and about valid requests rest on that. No other rule is checked against older changes.
 
 ## What's only tested
-- That the routes which the proof leaves out give no promise away. Scenes try the app's routes as a bystander, an admin, a visitor, a new watcher, a watcher who was replaced, has left or was removed, and the last watcher of an author who has left or was removed.
+- That the routes which the proof leaves out don't show whether there is a promise. Scenes try the app's routes as a bystander, an admin, a visitor, a new watcher, a watcher who was replaced, has left or was removed, and the last watcher of an author who has left or was removed.
 - Which of the promises that you may read are on the first screen and in the journal, and that each card shows what was saved. Drawn histories of up to ten weeks, with five people and some restarts, compare what's accepted, and what the screens are sent, with a plain model.
 - Neighbors who leave at once, other races, old screens, lost replies, crashes and restarts. Each simulated race runs in under ten orders.
 - Which week a moment falls in, in every zone that can be chosen. Streaks, emails, accounts, and everything that the page shows.

@@ -13,8 +13,13 @@ import server/http
 import server/private_rows
 import server/saved_state
 import ./access
+import ./check_ins
+import ./goals
+import ./home
+import ./journal
 import ./people
 import ./privacy
+import ./promising
 import ./routes
 import ./state { database }
 
@@ -24,6 +29,19 @@ claim never uses private_rows.read_as except [
   access.unlock,
   state.State.rules,
   state.State.invariants,
+]
+
+// Only these exports may ask it, and privacy.stet proves that each keeps the secret. Add one there
+// before you add it here.
+claim never uses access.unlock except [
+  check_ins.mark,
+  check_ins.write_note,
+  goals.set,
+  home.overview,
+  journal.mine,
+  promising.report,
+  promising.reword,
+  promising.withdraw,
 ]
 
 fn main() {
