@@ -3,12 +3,15 @@
 ## Open questions
 The brief leaves these open. Each has the answer that the app gives today.
 
+- **Are organizers trusted not to make themselves someone's watcher?** Settle this before a release. Today they are. An organizer can reach anyone's open promise and goal by removing the people in between, by admitting themselves again and again and writing a note each time, or by admitting spare accounts of their own. Once the spare accounts have left, only the neighbors' emails and the server's log show it. The alternative is for a second organizer to agree to each admission and removal.
 - **What is a check-in?** A watcher writing a note on a promise, or marking it. Nothing that the promise's author does counts.
 - **How long has a new link gone without one?** Both of a newcomer's links count from their admission, so that newcomers don't all land in one spot. When someone leaves, the link that closes up counts from the last time that anyone checked in on the person whom they watched, or else from that person's own admission.
 - **May a watcher read old promises?** Only those that they marked themselves. The brief hands on "any open promise", so a new watcher doesn't get someone's past.
 - **What happens to a leaver's own open promise?** It stays open, and only they can read it. If they come back, their new watcher gets it.
-- **Should an organizer who is in the ring be able to remove people?** They can, since someone who has vanished won't leave by themselves. By removing the person that they watch, they inherit the next, as any watcher would. Everyone in the ring can see that.
-- **May others know that a promise exists?** Members and organizers see when each link was last checked in on, and so that there was a promise then. They learn nothing else of it.
+- **May others know that a promise exists?** Members and organizers see when each link was last checked in on, and so that there was a promise then. They learn nothing else of it. The alternative is to show the clocks only to organizers.
+- **May an author back out of a promise that they've missed?** Until their watcher checks in or the week ends, they can reword or withdraw it, even after saying that they missed it. The alternative is for a report to fix the words.
+- **What if the server's time is set back by over a minute?** A check-in takes the earlier time, so that link may look the quietest, and get the next newcomer. If clocks never went back instead, a time that was once set too far ahead would spoil them until it came.
+- **May two members have the same name?** They may, and only organizers see their addresses. So a note can seem to be from someone else. The alternative is to refuse a name that's taken.
 
 ## Rules that always hold
 ### Who may do what

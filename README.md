@@ -30,10 +30,10 @@ These are proved for every mutation and job, including any that's added later, a
 That last proof covers only the exports that src/privacy.stet lists. Today it leaves out `waiting.list`, `account.is_admin`, joining, signing in, passwords and everything in src/people.stet. The compiler keeps all of those, the emails and any new export from looking inside a promise or a goal, but not from finding out whether there is one. The proof says nothing of panics or how long a reply takes. The links' clocks aren't secret, so members and organizers can tell when someone was checked in on, and therefore that they had a promise.
 
 ### About valid requests
-- A valid request to ask for a place, admit, leave, remove or set a goal is carried out. So is one to make, reword, withdraw, report on, write a note on or mark a promise, and what's saved is what was sent. That's proved of each mutation, and not of the sign-in and the route that lead to it.
+- A valid request to ask for a place, admit, leave, remove or set a goal is carried out. So is one to make, reword, withdraw, report on, write a note on or mark a promise, and what's saved is what was sent. A report, a note, a mark or a withdrawal is refused unless its sender saw the promise's present words. That's proved of each mutation, and not of the sign-in and the route that lead to it.
 
 ### Where all of these stop
-The proofs trust Stet's store, including that it saves changes one at a time. They take as given who is signed in, their role, the server's time, and when each week starts and ends. They don't cover the page, or a call that panics.
+The proofs trust Stet's store, including that it saves changes one at a time. They take as given who is signed in, their role, the server's time, and when each week starts and ends. They don't cover the page, or a call that panics. Nor do they keep an organizer from becoming someone's watcher by admitting and removing people (see NOTES.md).
 
 ## What's only checked at run time
 - When the server starts on data that another release saved, it checks that each promise is saved under its own author and week, and otherwise won't start. The proofs about reading and about valid requests rest on that. No other rule is checked against older changes.
