@@ -1,41 +1,48 @@
 # Notes
 
 ## Open questions
-The brief leaves these open. Each has the answer that the app gives today.
+The ticket on breaks leaves these open. Each has the answer that the app gives today.
 
-- **Are organizers trusted not to make themselves someone's watcher?** Settle this before a release. Today they are. An organizer can reach anyone's open promise and goal by removing the people in between, by admitting themselves again and again and writing a note each time, or by admitting spare accounts of their own. Once the spare accounts have left, only the neighbors' emails and the server's log show it. The alternative is for a second organizer to agree to each admission and removal.
-- **What is a check-in?** A watcher writing a note on a promise, or marking it. Nothing that the promise's author does counts.
-- **How long has a new link gone without one?** Both of a newcomer's links count from their admission, so that newcomers don't all land in one spot. When someone leaves, the link that closes up counts from the last time that anyone checked in on the person whom they watched, or else from that person's own admission.
-- **May a watcher read old promises?** Only those that they marked themselves. The brief hands on "any open promise", so a new watcher doesn't get someone's past.
-- **What happens to a leaver's own open promise?** It stays open, and only they can read it. If they come back, their new watcher gets it.
-- **May others know that a promise exists?** Members and organizers see when each link was last checked in on, and so that there was a promise then. They learn nothing else of it. The alternative is to show the clocks only to organizers.
-- **May an author back out of a promise that they've missed?** Until their watcher checks in or the week ends, they can reword or withdraw it, even after saying that they missed it. The alternative is for a report to fix the words.
-- **What if the server's time is set back by over a minute?** A check-in takes the earlier time, so that link may look the quietest, and get the next newcomer. If clocks never went back instead, a time that was once set too far ahead would spoil them until it came.
-- **May two members have the same name?** They may, and only organizers see their addresses. So a note can seem to be from someone else. The alternative is to refuse a name that's taken.
+- **May someone take breaks without end?** They may. They can put off their return every week and keep their place and streak, and each time that they go or come back, both neighbors get an email. An organizer can remove them. The alternative is a limit on how long or how often.
+- **Which time zone says whether a past week was mostly a break?** The club's present one. So a new zone can change the answer, and a streak, for a week in which a break began or ended. The alternative is to settle each week as it ends.
 
 ## Rules that always hold
 ### Who may do what
 - **A visitor** can create an account and sign in, and sees nothing of the club.
 - **Someone outside the ring** can ask for a place, take that back, and read their own old promises. They can't see who is in the ring.
-- **A member of the ring** sees who watches whom, and how long each link has been quiet. They make promises, check in on the one person that they watch, and can leave at any time.
-- **An organizer** sees the ring and who is waiting, admits or declines them, removes members, and sets the club's time zone. They needn't be in the ring.
+- **A member of the ring** sees who watches whom, and how long each link has been quiet. They make promises, check in on the one person that they watch, and can take a break or leave at any time.
+- **A member who is away** still sees the ring, uses their own open promises as before, and can leave. They can't make a promise or ask for a place. Every other member is *present*.
+- **An organizer** sees the ring and who is waiting, admits or declines them, removes members, and sets the club's time zone. They needn't be in the ring. They're trusted not to make themselves someone's watcher, and need no second organizer's agreement.
 - **An admin** is an organizer who also gives out roles.
 
 ### The ring
-- With two or more members there is exactly one ring: everyone watches one person, is watched by one, and can be reached from anyone else by following the links.
-- Nobody watches themselves, even if neighbors leave at the same moment. Someone who is alone has no watcher.
+- With two or more members present, they form exactly one ring: each watches one person, is watched by one, and can be reached from any other by following the links.
+- Nobody watches themselves, whoever leaves, goes away or comes back at the same moment. Someone who is the only one present has no watcher.
 - Only an organizer admits someone, and only someone who has asked.
-- A newcomer goes into the link that has gone longest without a check-in. Nobody chooses the place, and no other link changes.
-- A link's clock restarts at each check-in, and when an admission makes the link. It restarts at the server's time, even if that has been set back. When a departure closes up a link, its clock goes back to the watched person's last check-in, or their admission. Nothing else moves it.
+- A newcomer goes into the link that has gone longest without a check-in. Only links between present members count. Nobody chooses the place, and no other link changes.
+- A newcomer is listed directly before the person that they'll watch, or first if nobody is present.
+- A check-in is a watcher writing a note on a promise, or marking it. Nothing that the promise's author does counts.
+- A link's clock restarts at each check-in, and both of a newcomer's links start at their admission. It restarts at the server's time, even if that has been set back, which may make it the quietest.
+- When a departure or a break closes up a link, its clock goes back to the watched person's last check-in, or else their admission. A returner's own link counts from there too. Time that someone spent on breaks never counts on their clock. Nothing else moves a clock.
 - A newcomer who leaves without checking in makes no link look fresher.
 - Only you or an organizer can take you out of the ring.
 - When someone leaves, their watcher inherits the person that they were watching, with any open promise. No other link changes.
 
+### Breaks
+- Only you start your break or choose its date, which is one of the next eight Mondays after today.
+- Only you bring yourself back before that Monday, which goes by the club's time zone as it is then.
+- A break never changes the order of the members.
+- Someone who is away watches nobody and has no watcher. So nobody else can read their promises or goal, and they can read nobody else's.
+- The ring closes around them as if they had left, and they come back between the nearest members who are present.
+- Leaving, or being removed or disabled, ends a break there and then. It changes no link.
+
 ### Promises
 - A promise can be read only by its author and their current watcher. That covers its notes, its mark and the author's goal, and organizers are no exception.
-- Only a member of the ring makes a promise, and never for a week that's over. Nobody has two promises for one week.
+- A watcher reads the open promises, and only those old ones that they marked themselves.
+- Members and organizers see each link's clock, and so can tell that there was a promise at its last check-in. They learn nothing else of it.
+- Only a member who is present makes a promise, and never for a week that's over. Nobody has two promises for one week.
 - Only its author writes, rewords or withdraws a promise, or says how it went.
-- A promise can't be reworded or withdrawn once a watcher has checked in on it, or once its week is over.
+- A promise can't be reworded or withdrawn once a watcher has checked in on it, or once its week is over. Until then it can, even after its author has said that they missed it.
 - Only the author's current watcher marks a promise, so nobody marks their own.
 - A promise isn't marked before its week begins. It isn't marked missed before its week is over, unless its author says that they missed it.
 - A marked promise never changes.
@@ -47,8 +54,14 @@ The brief leaves these open. Each has the answer that the app gives today.
 - If links have been quiet equally long, a newcomer goes into the one that the ring's screen lists first.
 - Disabling an account takes that person out of the ring, or off the waiting list.
 - Someone who has left, or was removed or declined, can ask again.
+- A leaver's open promise stays open, and only they can read it. If they're admitted again, their new watcher gets it.
+- Two members may have the same name, and only organizers see their addresses.
+- A break ends by itself within the first hour of its Monday, or within an hour of a stopped server's starting, and counts as a break until then. It ends at once if an organizer chooses a zone in which that Monday has begun.
+- From an old screen, a new date is refused if you're already back or the date has changed, and a new break is refused if you're already away.
 - A report, a note, a mark or a withdrawal is refused if the promise's words or report have changed since your screen showed them. A rewording is refused if its words have.
 - A promise has up to 280 characters. Its author and their watcher may each add 50 notes of up to 500. The last word that goes with a mark counts as one.
 - A marked promise stays on the first screen until its week is over, and for at least three days.
-- A streak counts kept promises. A missed one ends it, and so does a past week with no promise. One that's waiting for its mark does neither.
-- Members get an email from 08:00 on Monday, when they're admitted, and when a neighbor changes, unless they turn email off. No email says anything about a promise, and a name in one is put on a single line. Being declined or removed sends none.
+- A streak counts kept promises. A missed one ends it, and so does a past week with no promise. One that's waiting for its mark does neither. Nor does a past week with no promise, if breaks add up to more than half of it, and the journal shows that week as away.
+- A journal's weeks begin when its owner was first admitted. For someone who was admitted before the app kept that date, they begin with their first promise or week away.
+- The top of the first screen says when a promise is waiting for your mark, which is once its week is over.
+- Members get an email from 08:00 on Monday, when they're admitted or come back, and when a neighbor changes, unless they're away or turn email off. No email says anything about a promise, and a name in one is put on a single line. Being declined or removed sends none.
