@@ -1,15 +1,19 @@
 // The ring, as a plain value that knows nothing of accounts or promises.
 //
-// It's one list of seats, in which each member watches the next, and the last watches the first.
-// There are no links to keep in step, and nobody has two seats, so there's no way to write down two
-// rings or a loose end.
+// It's one list of seats, in which each member watches the next, and the last watches the first,
+// passing over anyone who is away. There are no links to keep in step, and nobody has two seats, so
+// there's no way to write down two rings or a loose end.
+import time { Date }
+
+pub data Break { since: Moment, back_on: Date }
 
 // `quiet_since` belongs to the link that leads to this member. It's when their watcher last checked
 // in, or when an admission made that link. An admission is no check-in, so `set_aside` keeps the
 // clock that it replaced until there is one.
-pub data Seat { member: Text, quiet_since: Moment, set_aside: Moment? = none }
+pub data Seat { member: Text, quiet_since: Moment, set_aside: Moment? = none, away: Break? = none }
 
-// When anyone last checked in on this member, or else when they were admitted.
+// When anyone last checked in on this member, or else when they were admitted. Each break that has
+// ended since then has moved it later by its own length.
 pub fn Seat.waiting_since(self) -> Moment { @set_aside else @quiet_since }
 
 pub data Ring { seats: List<Seat> = [] } where has_no_repeats(@seats)
@@ -41,17 +45,36 @@ pub fn Ring.position(self, member: Str) -> Int? {
 
 pub fn Ring.has(self, member: Str) -> Bool { @position(member) is not none }
 
-// Both of these are none for someone who is alone in the ring, or isn't in it.
+pub fn Ring.break_of(self, member: Str) -> Break? { @seats[try @position(member)].away }
+
+pub fn Ring.is_present(self, member: Str) -> Bool {
+  @position(member) is some(at) and @seats[at].away is none
+}
+
+// Both of these are none for someone who is away, is the only one present, or isn't in the ring.
 pub fn Ring.watched_by(self, member: Str) -> Text? {
-  at = try @position(member)
-  if @seats.size < 2 { return none }
-  @seats[if at == @seats.size - 1 { 0 } else { at + 1 }].member
+  @seats[try @link_from(try @position(member))].member
 }
 
 pub fn Ring.watcher_of(self, member: Str) -> Text? {
-  at = try @position(member)
-  if @seats.size < 2 { return none }
-  @seats[if at == 0 { @seats.size - 1 } else { at - 1 }].member
+  @seats[try @link_to(try @position(member))].member
+}
+
+// These two return the seat at the link's other end.
+fn Ring.link_from(self, at: Int) -> Int? {
+  if @seats[at].away is not none { return none }
+  for next in at + 1..@seats.size {
+    if @seats[next].away is none { return next }
+  }
+
+  @seats[..at].find_where(seat => seat.away is none)
+}
+
+fn Ring.link_to(self, at: Int) -> Int? {
+  if @seats[at].away is not none { return none }
+  if @seats[..at].find_last_where(seat => seat.away is none) is some(earlier) { return earlier }
+  last = try @seats.find_last_where(seat => seat.away is none)
+  if last == at { none } else { last }
 }
 
 pub fn Ring.quiet_since(self, member: Str) -> Moment? { @seats[try @position(member)].quiet_since }
@@ -62,16 +85,21 @@ pub fn Ring.waiting_since(self, member: Str) -> Moment? {
 
 // Returns the member whose link has been quiet for longest. In a tie, that's the first of them.
 pub fn Ring.most_overlooked(self) -> Text? {
-  claim (result is none) == @seats.is_empty()
+  claim (result is none) == every seat in @seats { seat.away is not none }
   claim if result is some(member) {
-    @quiet_since(member) is some(since) and every seat in @seats { since <= seat.quiet_since }
+    @is_present(member)
+      and @quiet_since(member) is some(since)
+      and every seat in @seats { seat.away is not none or since <= seat.quiet_since }
   }
 
   claim if result is some(member) and @position(member) is some(at) {
-    every earlier in 0..at { @seats[at].quiet_since < @seats[earlier].quiet_since }
+    every earlier in 0..at {
+      @seats[earlier].away is not none or @seats[at].quiet_since < @seats[earlier].quiet_since
+    }
   }
 
-  @seats.min_by(seat => seat.quiet_since)?.member
+  quietest = try @seats.min_by(seat => (seat.away is not none, seat.quiet_since))
+  if quietest.away is none { quietest.member } else { none }
 }
 
 // ## Changes
@@ -97,7 +125,7 @@ pub fn Ring.admit(edit self, newcomer: Str, now: Moment) {
     @has(member) == (member == newcomer or (old self).has(member))
   }
 
-  // The newcomer splits the quietest link, or pairs up with someone who was alone. Everyone else
+  // The newcomer splits the quietest link, or pairs up with the only one present. Everyone else
   // keeps their watcher.
   claim if (old self).most_overlooked() is some(overlooked) {
     @watcher_of(overlooked) == newcomer
@@ -144,7 +172,7 @@ pub fn Ring.remove(edit self, leaver: Str) {
 
   // The leaver's watcher inherits the person that they watched, and nobody else's watcher changes.
   claim every member: Text {
-    if @has(member) and @seats.size >= 2 {
+    if @watcher_of(member) is not none {
       if (old self).watcher_of(member) == leaver {
         @watcher_of(member) == (old self).watcher_of(leaver)
       } else {
@@ -169,11 +197,40 @@ pub fn Ring.remove(edit self, leaver: Str) {
 
   at = @position(leaver) else return
   var seats = @seats
-  next = if at == seats.size - 1 { 0 } else { at + 1 }
-  seats[next].quiet_since = seats[next].waiting_since()
-  seats[next].set_aside = none
+  if @link_from(at) is some(watched) { seats[watched].count_whole_wait() }
   _ = seats.remove(at)
   @seats = seats
+}
+
+fn Seat.count_whole_wait(edit self) {
+  @quiet_since = @waiting_since()
+  @set_aside = none
+}
+
+// Starts this member's break. If they're already away, only its date changes.
+pub fn Ring.set_away(edit self, member: Str, back_on: Date, now: Moment) {
+  proved require @has(member)
+
+  at = @position(member) else never
+  var seats = @seats
+  if @link_from(at) is some(watched) { seats[watched].count_whole_wait() }
+  seats[at].away = Break { since: seats[at].away?.since else now, back_on }
+  @seats = seats
+}
+
+// Ends the break of each member who is chosen.
+pub fn Ring.bring_back(edit self, now: Moment, is_chosen: fn(Str, Break) -> Bool) {
+  @seats = @seats.map(seat => {
+    if seat.away is some(away) and is_chosen(seat.member, away) {
+      Seat {
+        member: seat.member,
+        quiet_since: seat.waiting_since() + (now - away.since),
+        away: none,
+      }
+    } else {
+      seat
+    }
+  })
 }
 
 // Records that this member's watcher has just checked in on them.
@@ -209,8 +266,8 @@ pub proof fn nobody_watches_themselves(ring: Ring, member: Text) {
   claim ring.watched_by(member) != member and ring.watcher_of(member) != member
 }
 
-pub proof fn everyone_watches_and_is_watched(ring: Ring, member: Text) {
-  require ring.seats.size >= 2 and ring.has(member)
+pub proof fn everyone_watches_and_is_watched(ring: Ring, member: Text, other: Text) {
+  require ring.is_present(member) and ring.is_present(other) and member != other
 
   claim ring.watched_by(member) is some(watched) and ring.watcher_of(watched) == member
   claim ring.watcher_of(member) is some(watcher) and ring.watched_by(watcher) == member
@@ -233,9 +290,9 @@ pub fn passing_through_is_no_check_in(
   ring.remove(newcomer)
 }
 
-// Following the links from any member leads to any other, so there's no second ring.
+// Following the links from any present member leads to any other, so there's no second ring.
 pub proof fn there_is_one_ring(ring: Ring, start: Text, goal: Text) {
-  require ring.has(start) and ring.has(goal)
+  require ring.is_present(start) and ring.is_present(goal)
   claim leads_to(ring, start, goal, distance(ring, start, goal))
   decreases distance(ring, start, goal)
 
@@ -243,7 +300,7 @@ pub proof fn there_is_one_ring(ring: Ring, start: Text, goal: Text) {
 }
 
 spec fn leads_to(ring: Ring, start: Str, goal: Str, steps: Int) -> Bool {
-  if steps <= 0 { return start == goal }
+  if start == goal or steps <= 0 { return start == goal }
   ring.watched_by(start) is some(next) and leads_to(ring, next, goal, steps - 1)
 }
 

@@ -58,3 +58,52 @@ test "neighbors can leave in either order" {
   ring.remove(second)
   expect ring.watcher_of("bo") == "cy" and ring.watcher_of("cy") == "bo"
 }
+
+const some_monday = Date { year: 1970, month: 2, day: 2 }
+
+fn order(ring: Ring) -> Text { ring.seats.map(seat => seat.member).join(" ") }
+
+test "the links pass over those who are away, at either end of the list" {
+  var ring = ring_of([("ann", 1), ("bo", 2), ("cy", 3), ("di", 4)])
+  for member in ["di", "ann"] { ring.set_away(member, some_monday, on_day(5)) }
+  expect ring.watcher_of("bo") == "cy" and ring.watched_by("cy") == "bo"
+  expect ring.watcher_of("ann") is none and ring.watched_by("ann") is none
+  ring.set_away("bo", some_monday, on_day(5))
+  expect ring.watcher_of("cy") is none and ring.watched_by("cy") is none
+  expect order(ring) == "ann bo cy di"
+}
+
+test "a break closes up a link as leaving does, and a return moves only the returner's clock" {
+  var ring = ring_of([("ann", 3), ("cy", 1)])
+  ring.admit("bo", on_day(5))
+  ring.set_away("bo", some_monday, on_day(6))
+  expect ring.quiet_since("cy") == on_day(1)
+  ring.bring_back(on_day(16), (member, _) => member == "bo")
+  expect ring == ring_of([("ann", 3), ("bo", 15), ("cy", 1)])
+}
+
+test "a returner's clock counts from their last check-in, and never counts their breaks" {
+  var ring = ring_of([("ann", 30), ("cy", 1)])
+  ring.admit("bo", on_day(3))
+  ring.set_away("cy", some_monday, on_day(4))
+  ring.set_away("cy", some_monday, on_day(6))  // Choosing again doesn't restart the break.
+  ring.bring_back(on_day(9), (_, _) => true)
+  expect ring.quiet_since("cy") == on_day(6)
+
+  ring.set_away("cy", some_monday, on_day(10))
+  ring.bring_back(on_day(12), (_, _) => true)
+  ring.remove("bo")
+  ring.admit("di", on_day(31))
+  ring.remove("di")
+  expect ring == ring_of([("ann", 30), ("cy", 8)])
+}
+
+test "a newcomer goes after anyone who is away in the quietest link, or first if all are away" {
+  var ring = ring_of([("ann", 3), ("bo", 1), ("cy", 2)])
+  ring.set_away("bo", some_monday, on_day(4))
+  ring.admit("di", on_day(5))
+  expect order(ring) == "ann bo di cy"
+  for member in ["ann", "di", "cy"] { ring.set_away(member, some_monday, on_day(6)) }
+  ring.admit("ed", on_day(7))
+  expect order(ring) == "ed ann bo di cy" and ring.watcher_of("ed") is none
+}
