@@ -40,6 +40,13 @@ pub fn check_is_seated(db: State, user: User) {
   }
 }
 
+pub fn check_is_present(db: State, user: User) {
+  check_is_seated(db, user)
+  if not db.ring.is_present(user.id) {
+    fail calls.forbidden("You can't do that while you're on a break.")
+  }
+}
+
 // ## Promises and goals
 
 // These two say what a user may know, and the code below is proved to give just that.
@@ -69,13 +76,22 @@ pub proof fn no_third_person_reads_a_promise(
 ) {
   require reader != key.0 and visible_promise(db, reader, key) is not none
 
-  // Someone who has left reads nobody's promise, and nobody reads theirs.
-  claim db.ring.has(reader) and db.ring.has(key.0)
+  // Someone who has left or is away reads nobody's promise, and nobody reads theirs.
+  claim db.ring.is_present(reader) and db.ring.is_present(key.0)
   claim if other != key.0 and other != reader { visible_promise(db, other, key) is none }
 }
 
-pub proof fn no_open_promise_goes_unseen(db: State, key: PromiseKey) {
-  require db.ring.seats.size >= 2 and db.ring.has(key.0)
+pub proof fn a_break_is_private(db: State, away: Text, other: Text, monday: Date) {
+  require db.ring.break_of(away) is not none and other != away
+
+  claim visible_promise(db, other, (away, monday)) is none
+  claim visible_promise(db, away, (other, monday)) is none
+  claim if db.goals.row(away)?.owner == away { visible_goal(db, other, away) is none }
+  claim if db.goals.row(other)?.owner == other { visible_goal(db, away, other) is none }
+}
+
+pub proof fn no_open_promise_goes_unseen(db: State, key: PromiseKey, other: Text) {
+  require db.ring.is_present(key.0) and db.ring.is_present(other) and other != key.0
 
   claim if db.promise_at(key) is some(saved) and saved.mark is none {
     db.ring.watcher_of(key.0) is some(watcher)

@@ -67,7 +67,7 @@ pub fn is_under_own_key(key: PromiseKey, row: Private<Promise>?) -> Bool {
 
 // `ring` is the ring as this change found it.
 pub fn Change.is_made_by_member(self, ring: Ring) -> Bool {
-  @before is not none or ring.has(@author)
+  @before is not none or ring.is_present(@author)
 }
 
 pub fn Change.is_made_in_time(self) -> Bool {

@@ -48,10 +48,11 @@ test "a promise is saved under its own week" {
     == rule
 }
 
-test "only a member of the ring makes a promise, though a leaver keeps theirs" {
-  rule = "only a member of the ring makes a promise"
-  expect rule_broken_by("bo", none, fresh, members: "ann cy") == rule
-  expect rule_broken_by("bo", fresh, reworded, members: "ann cy") is none
+test "someone who has left or is away makes no promise, but keeps theirs" {
+  rule = "only a member who is present makes a promise"
+  members = each("ann cy", "ann -bo cy")
+  expect rule_broken_by("bo", none, fresh, members: members) == rule
+  expect rule_broken_by("bo", fresh, reworded, members: members) is none
 }
 
 test "no promise is made for a week that's over" {

@@ -15,12 +15,12 @@ pub type Outcome = promise.Outcome
 export mutation make(user: User, edit db: State, now: Now, monday: Date, words: Words) {
   spec open_week = week_to_promise_for(monday, now, old db.time_zone)
   spec is_free = (old db).promises.row((user.id, monday)) is none
-  claim succeeds == (db.ring.has(user.id) and is_free and open_week is not none)
+  claim succeeds == (db.ring.is_present(user.id) and is_free and open_week is not none)
   claim if succeeds and open_week is some(chosen) {
     db.has_just_saved(old db, (user.id, monday), Promise { week: chosen, words })
   }
 
-  access.check_is_seated(db, user)
+  access.check_is_present(db, user)
   week = week_to_promise_for(monday, now, db.time_zone)
     else fail calls.invalid("You can only make a promise for this week or the next.")
 

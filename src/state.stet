@@ -11,6 +11,7 @@ import ./promise_rules { every_change, is_under_own_key }
 import ./ring { Ring }
 import ./ring_rules
 import ./roles { Role }
+import ./weeks
 
 // A form shows the message that follows each `where`.
 pub type UserName = Text
@@ -149,6 +150,24 @@ pub State is saved_state.Stored {
     kept_counting = tx.keeps_rule("a watcher's note or mark restarts their clock", is_counted)
     proved require kept_counting
 
+    // These are the rules about breaks.
+    is_own_break = ring_rules.only_member_plans_break(before.ring, ring, tx.user_id)
+    kept_breaks = tx.keeps_rule("only you start your break or choose its date", is_own_break)
+    proved require kept_breaks
+
+    this_monday = weeks.containing(tx.now, time_zone).monday
+    is_well_dated = ring_rules.breaks_have_right_dates(before.ring, ring, tx.now, this_monday)
+    kept_dates = tx.keeps_rule("a break runs from now to one of eight Mondays", is_well_dated)
+    proved require kept_dates
+
+    may_return = ring_rules.only_member_returns_early(before.ring, ring, tx.user_id, this_monday)
+    kept_returns = tx.keeps_rule("only you bring yourself back early", may_return)
+    proved require kept_returns
+
+    is_resumed = ring_rules.returner_resumes_wait(before.ring, ring, tx.now)
+    kept_resuming = tx.keeps_rule("a returner's clock leaves out their break", is_resumed)
+    proved require kept_resuming
+
     // These are the rules about promises. The first says that no change trips `invariants`.
     if not tx.skips_proof {
       proved require if before.is_valid() { after.is_valid() }
@@ -160,7 +179,7 @@ pub State is saved_state.Stored {
     proved require kept_owner
 
     by_member = every_change(before, after, tx, change => change.is_made_by_member(before.ring))
-    kept_member = tx.keeps_rule("only a member of the ring makes a promise", by_member)
+    kept_member = tx.keeps_rule("only a member who is present makes a promise", by_member)
     proved require kept_member
 
     is_not_late = every_change(before, after, tx, change => change.is_made_in_time())

@@ -1,15 +1,25 @@
 // These tests break each rule in `State.rules` on purpose. The mutations never do, so nothing else
 // would notice if a rule were weakened or removed.
 import ./promise { Mark, Note }
-import ./ring { Seat }
-import ./weeks
+import ./ring { Break, Seat }
 
 const organizer = Role.organizer.rank()
 const request = Request { greeting: "", asked_at: Moment.epoch() }
 
+const first_monday = time.Date { year: 1970, month: 1, day: 5 }
+
+// A name that starts with "-" is someone who is away until `first_monday`.
 pub fn ring_of(members: Str) -> Ring {
   Ring {
-    seats: members.split(' ').list().map(member => Seat { member, quiet_since: Moment.epoch() }),
+    seats: members.split(' ').list().map(name => Seat {
+      member: name.strip_prefix("-") else name,
+      quiet_since: Moment.epoch(),
+      away: if name.starts_with("-") {
+        Break { since: Moment.epoch(), back_on: first_monday }
+      } else {
+        none
+      },
+    }),
   }
 }
 
@@ -20,9 +30,10 @@ fn rule_broken_by(
   user_id: Str,
   role: Int = 0,
   now: Moment = Moment.epoch(),
+  members: Str = "ann bo cy",
   make_edit: fn(edit State),
 ) -> Text? {
-  var before = State { ring: ring_of("ann bo cy") }
+  var before = State { ring: ring_of(members) }
   before.requests.insert("di", request)
   for author in ["ann", "bo", "cy"] { put_promise(edit before, author, open_promise) }
   var after = copy before, tx = saved_state.fake_tx(user_id, now, role)
@@ -216,4 +227,70 @@ test "nobody gets a second promise for a week by saving it under another date" {
   expect rule_broken_by("bo", current => {
     current.promises.put(("bo", tuesday), Private("bo", open_promise))
   }) == rule
+}
+
+test "a newcomer goes directly before the person they'll watch, or first if all are away" {
+  (members, right, wrong) = each(
+    ("-bo cy ann", "-bo di cy ann", "di -bo cy ann"),
+    ("-ann -bo", "di -ann -bo", "-ann -bo di"),
+  )
+  broken = [right, wrong].map(seating => {
+    rule_broken_by("olive", organizer, members: members, current => {
+      current.ring = ring_of(seating)
+    })
+  })
+
+  expect broken[0] is none and broken[1] == "a newcomer goes into the quietest link"
+}
+
+// At `later`, this user starts Bo's break, or changes its date if `members` has him away.
+fn rule_broken_by_break(user_id: Str, members: Str, days: Int = 7, since: Moment = later) -> Text? {
+  rule_broken_by(user_id, organizer, later, members, current => {
+    back_on = first_monday.plus_days(days) else never
+    if current.ring.has("bo") { current.ring.set_away("bo", back_on, since) }
+  })
+}
+
+test "only you start your break or choose its date" {
+  members = each("ann bo cy", "ann -bo cy")
+  expect rule_broken_by_break("bo", members) is none
+  expect rule_broken_by_break(each("ann", ""), members)
+    == "only you start your break or choose its date"
+}
+
+test "a break runs from now to one of eight Mondays" {
+  rule = "a break runs from now to one of eight Mondays"
+  members = each("ann bo cy", "ann -bo cy")
+  expect rule_broken_by_break("bo", members, days: each(0, 49)) is none
+  expect rule_broken_by_break("bo", members, days: each(-7, 9, 56)) == rule
+  expect rule_broken_by_break("bo", "ann bo cy", since: later - 1ms) == rule
+}
+
+fn rule_broken_by_return(user_id: Str, now: Moment, clock_error: Duration = 0s) -> Text? {
+  rule_broken_by(user_id, organizer, now, "ann -bo cy", current => {
+    current.ring.bring_back(now + clock_error, (_, _) => true)
+  })
+}
+
+test "only you bring yourself back early" {
+  (other, midnight) = (each("ann", ""), first_monday.start_of_day())
+  expect rule_broken_by_return("bo", later) is none
+  expect rule_broken_by_return(other, midnight - 1ms) == "only you bring yourself back early"
+  expect rule_broken_by_return(other, midnight) is none
+}
+
+test "a returner's clock leaves out their break, and no more" {
+  expect rule_broken_by_return("bo", later, clock_error: each(-1h, 1ms))
+    == "a returner's clock leaves out their break"
+}
+
+test "a return moves no other clock, and nobody's place" {
+  expect rule_broken_by("bo", 0, later, "ann -bo cy", current => {
+    current.ring.bring_back(later, (_, _) => true)
+    current.ring.check_in_on("cy", later)
+  }) == "only a link's watcher checks in on it"
+
+  expect rule_broken_by("bo", members: "ann -bo cy", current => {
+    current.ring = ring_of("ann cy bo")
+  }) == "those who stay keep their order"
 }
