@@ -2,6 +2,7 @@ import server/access_test { Customer }
 import server/scenarios { anonymous }
 import server/two_worlds
 import ./account { joined, signed_in }
+import ./breaks
 import ./helpers { asking, demonstrate_writes, monday, own_promise, seated, trio, watched_promise }
 import ./main { play }
 import ./people { invited }
@@ -83,6 +84,9 @@ fn set_up_users(name: Str) -> Customer {
   user.send(Server.promising.withdraw(own_promise(user)))
   user.send(Server.promising.make(monday(0), "{name} will run twice"))
   _ = user.send(Server.goals.set(calls.Edit.of("", "{name}'s marathon")))
+  user.send(Server.breaks.start(monday(1)))
+  _ = user.send(Server.breaks.change_date(calls.Edit.of(monday(1), monday(2))))
+  user.send(Server.breaks.come_back())
   newcomer = asking("new-{name}").client
   newcomer.send(Server.waiting.take_back())
   user.send(Server.check_ins.mark(watched_promise(user), :kept, none))

@@ -1,25 +1,28 @@
 // The ring as its members see it, and the ways out of it.
 import calls
 import fields
+import time { Date }
 import server/backend { Now, Staff, Tx, User }
 import ./access
 import ./account { name_of }
 import ./state { State }
 
-// One member, and the link that leads to them from their watcher.
+// One member, and the link that leads to them from their watcher. Someone who is away has a
+// `back_on` and no link, and their `quiet_days` stand still.
 pub data Member {
   key id: Text,
   name: Text,
   is_me: Bool,
+  back_on: Date?,
   watcher: Text?,
-  quiet_since: Moment,
+  quiet_since: Moment?,
   quiet_days: Int,
   is_most_overlooked: Bool,
 }
 
 pub Member is fields.Fields
 
-// Each member watches the next, and the last watches the first.
+// Of those who are present, each watches the next, and the last watches the first.
 export query members(user: User, db: State, now: Now) -> List<Member> {
   ring = access.whole_ring(db, user)
   overlooked = ring.most_overlooked()
@@ -27,9 +30,10 @@ export query members(user: User, db: State, now: Now) -> List<Member> {
     id: seat.member,
     name: name_of(db, seat.member),
     is_me: seat.member == user.id,
+    back_on: seat.away?.back_on,
     watcher: ring.watcher_of(seat.member).map(id => name_of(db, id)),
-    quiet_since: seat.quiet_since,
-    quiet_days: (now - seat.quiet_since).ms() / 24h.ms(),
+    quiet_since: if seat.away is none { seat.quiet_since } else { none },
+    quiet_days: ((seat.away?.since else now) - seat.quiet_since).ms() / 24h.ms(),
     is_most_overlooked: overlooked == seat.member,
   })
 }

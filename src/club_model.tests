@@ -1,7 +1,6 @@
 // A plain model of NOTES.md, for history.tests. It shares no logic with the server. It keeps each
 // member's watcher where the server keeps a list, and it numbers the weeks.
-import server/scenarios { checkpoint }
-import ./helpers { monday }
+import ./helpers { monday, server_time }
 import ./promise { Outcome, Words }
 
 pub const names: List<Text> = ["Ann", "Bo", "Cy", "Di", "Ed"]
@@ -49,8 +48,6 @@ pub data Step {
   outcome: Outcome,
   has_old_screen: Bool = false,
 }
-
-pub fn server_time() -> Moment { Moment.checked_from_ms(checkpoint().at) else never }
 
 pub fn this_week() -> Int { (server_time() - monday(0).start_of_day()).ms() / 168h.ms() }
 

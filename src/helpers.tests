@@ -1,8 +1,9 @@
 // What the scenes share.
 import calls { Edit, Seen }
 import time { Date }
-import server/scenarios { TestClient, wait }
+import server/scenarios { TestClient, checkpoint, wait }
 import ./account { joined, signed_in }
+import ./breaks
 import ./cards { Subject }
 import ./circle
 import ./goals
@@ -35,9 +36,22 @@ pub fn trio() -> (TestClient, TestClient, TestClient) {
   (ann, bo, cy)
 }
 
-// Returns who watches whom in alphabetical order, as in "Ann>Bo Bo>Ann".
+// Returns Ann, Bo, Cy and Di, who are listed in that order.
+pub fn quartet() -> (TestClient, TestClient, TestClient, TestClient) {
+  (di, bo, ann, cy) = (seated("Di"), seated("Bo"), seated("Ann"), seated("Cy"))
+  (ann, bo, cy, di)
+}
+
+// Returns every member in the ring's order, whether or not they're away.
+pub fn listing() -> Text {
+  signed_in("admin").send(Server.circle.members()).map(member => member.name).join(" ")
+}
+
+// Returns who watches whom in alphabetical order, as in "Ann>Bo Bo>Ann". Someone who is away is
+// left out, so long as they have no watcher.
 pub fn links() -> Text {
-  members = signed_in("admin").send(Server.circle.members())
+  var members = signed_in("admin").send(Server.circle.members())
+  members.retain(member => member.back_on is none or member.watcher is not none)
   members.map(member => "{member.watcher else "nobody"}>{member.name}").sorted().join(" ")
 }
 
@@ -45,6 +59,10 @@ pub fn links() -> Text {
 pub fn monday(week: Int) -> Date {
   Date { year: 2027, month: 3, day: 1 }.plus_days(7 * week) else panic("that's too far off")
 }
+
+pub fn server_time() -> Moment { Moment.checked_from_ms(checkpoint().at) else never }
+
+pub fn wait_until(moment: Moment) { wait(moment - server_time()) }
 
 pub fn own_words(member: TestClient) -> List<Text> {
   member.send(Server.home.overview()).promises.map(card => Text(card.subject.words))
@@ -88,6 +106,9 @@ pub fn demonstrate_writes() {
   _ = admin.send(Server.waiting.admit(id))
   gus.send(Server.promising.make(monday(0), "Rest"))
   _ = gus.send(Server.promising.reword(monday(0), Edit.of("Rest", "Rest")))
+  gus.send(Server.breaks.start(monday(1)))
+  _ = gus.send(Server.breaks.change_date(Edit.of(monday(1), monday(2))))
+  gus.send(Server.breaks.come_back())
   gus.send(Server.circle.leave())
 
   gus.send(Server.waiting.ask(""))

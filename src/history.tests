@@ -7,8 +7,8 @@ import ./account { joined, signed_in }
 import ./cards { Card, Subject }
 import ./check_ins
 import ./circle
-import ./club_model { Club, Move, Shown, Slot, Step, names, server_time, this_week }
-import ./helpers { monday }
+import ./club_model { Club, Move, Shown, Slot, Step, names, this_week }
+import ./helpers { monday, server_time }
 import ./home
 import ./journal
 import ./main { play }
@@ -151,7 +151,7 @@ fn compare_screens(cast: Cast, club: Club) {
     expect member.watcher == club.watcher_of(person).map(watcher => names[watcher])
 
     // The model has the time at which the call was sent, and steps are a second apart.
-    expect 0s <= member.quiet_since - link.quiet_since < 1s
+    expect member.quiet_since is some(since) and 0s <= since - link.quiet_since < 1s
   }
 
   for person, client in cast.people {

@@ -23,6 +23,7 @@ pub data Overview {
 
 export query overview(user: User, db: State, now: Now) -> Overview {
   coming = weeks.this_and_next(now, db.time_zone)
+  is_away = db.ring.break_of(user.id) is not none
   Overview {
     monday: coming[0].monday,
     watcher: db.ring.watcher_of(user.id).map(id => name_of(db, id)),
@@ -35,7 +36,7 @@ export query overview(user: User, db: State, now: Now) -> Overview {
     goal: access.goal_of(db, user, user.id),
     promises: current_promises(db, user, user.id, now),
     free_weeks: coming
-      .filter(week => not db.promises.has((user.id, week.monday)))
+      .filter(week => not is_away and not db.promises.has((user.id, week.monday)))
       .map(week => FreeWeek { monday: week.monday, timing: week.timing(now) }),
   }
 }

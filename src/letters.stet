@@ -26,12 +26,13 @@ Letters is jobs.Queue {
   Value = Letter
 }
 
-// Writes to each newcomer, and to everyone who has a different neighbor than before.
+// Writes to each newcomer and returner, and to everyone present who has a different neighbor.
 pub fn announce_changes(before: Ring, after: Ring, edit tx: Tx) {
   if after == before { return }
   for seat in after.seats {
+    if seat.away is not none { continue }
     member = seat.member
-    is_unchanged = before.has(member)
+    is_unchanged = before.is_present(member)
       and before.watcher_of(member) == after.watcher_of(member)
       and before.watched_by(member) == after.watched_by(member)
     if not is_unchanged {
@@ -40,13 +41,13 @@ pub fn announce_changes(before: Ring, after: Ring, edit tx: Tx) {
   }
 }
 
-// This runs every hour, since the club's time zone can change while the server is running.
 pub fn greet_new_week(edit db: State, edit tx: Tx) {
   week = weeks.containing(tx.now, db.time_zone)
   is_monday_by_day = 8h <= tx.now - week.starts < 24h
   if not is_monday_by_day or db.greeted_monday == week.monday { return }
   db.greeted_monday = week.monday
   for seat in db.ring.seats {
+    if seat.away is not none { continue }
     Letters {}.add(edit tx, "everyone", Letter { member: seat.member, occasion: :new_week })
   }
 }
@@ -60,7 +61,7 @@ pub fn send_all() {
 // A letter may have waited, so it describes the ring as it is now.
 fn send(mailer: Mailer, site_url: Href, letter: Letter) {
   db = database.state()
-  if not db.ring.has(letter.member) or db.unsubscribed.has(letter.member) { return }
+  if not db.ring.is_present(letter.member) or db.unsubscribed.has(letter.member) { return }
   email = database.members().get(letter.member)?.name else return
   address =
     smtp.Address.parse_international(email) else fail jobs.give_up(error.other("bad address"))

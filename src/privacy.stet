@@ -5,6 +5,7 @@ import time { Date }
 import server/backend { Now, Staff, Tx, User }
 import ./access { visible_goal, visible_promise }
 import ./account
+import ./breaks
 import ./cards { Subject }
 import ./check_ins
 import ./circle
@@ -45,7 +46,14 @@ fn reply<T, E>(call: fn() -> T fails E) -> Reply<T, E> {
 // ## Queries
 
 // These are all the queries that take `db`.
-pub type Query = overview | journal(before: Date?) | members | me | wants_email | zone(staff: Staff)
+pub type Query =
+  | overview
+  | journal(before: Date?)
+  | members
+  | me
+  | wants_email
+  | zone(staff: Staff)
+  | return_dates
 
 pub fn queries_keep_secrets(
   first: State,
@@ -64,6 +72,7 @@ pub fn queries_keep_secrets(
     :me => replies_agree(first, second, db => account.me(user, db))
     :wants_email => replies_agree(first, second, db => account.wants_email(user, db))
     :zone(staff) => replies_agree(first, second, db => time_zone.setting(staff, db))
+    :return_dates => replies_agree(first, second, db => breaks.choices(user, db, now))
   }
 }
 
@@ -348,6 +357,9 @@ pub type PublicWrite =
   | decline(staff: Staff, id: Text)
   | leave
   | remove(staff: Staff, id: Text)
+  | start_break(back_on: Date)
+  | change_return_date(change: Edit<Date>)
+  | come_back
   | rename(change: Edit<UserName>)
   | set_wants_email(is_wanted: Bool)
   | choose_zone(staff: Staff, change: Edit<Text?>)
@@ -374,7 +386,7 @@ pub fn public_writes_keep_secrets(
   )
 }
 
-type Answer = done | placed(waiting.Placement?) | named(UserName) | zone(Text?)
+type Answer = done | placed(waiting.Placement?) | named(UserName) | zone(Text?) | dated(Date)
 
 fn send(edit db: State, edit tx: Tx, user: User, sent: PublicWrite) -> Answer {
   match sent {
@@ -384,9 +396,12 @@ fn send(edit db: State, edit tx: Tx, user: User, sent: PublicWrite) -> Answer {
     :decline(staff, id) => waiting.decline(staff, edit db, id)
     :leave => circle.leave(edit db, edit tx)
     :remove(staff, id) => circle.remove(staff, edit db, id)
+    :start_break(back_on) => breaks.start(edit db, edit tx, back_on)
+    :change_return_date(change) => return :dated(breaks.change_date(edit db, edit tx, change))
+    :come_back => breaks.come_back(edit db, edit tx)
     :rename(change) => return :named(account.rename(user, edit db, change))
     :set_wants_email(is_wanted) => account.set_wants_email(user, edit db, tx.now, is_wanted)
-    :choose_zone(staff, change) => return :zone(time_zone.choose(staff, edit db, change))
+    :choose_zone(staff, change) => return :zone(time_zone.choose(staff, edit db, tx.now, change))
   }
 
   :done

@@ -119,7 +119,12 @@ pub fn breaks_have_right_dates(before: Ring, after: Ring, now: Moment, this_mond
   })
 }
 
-pub fn only_member_returns_early(before: Ring, after: Ring, user_id: Str, this_monday: Date) -> Bool {
+pub fn only_member_returns_early(
+  before: Ring,
+  after: Ring,
+  user_id: Str,
+  this_monday: Date,
+) -> Bool {
   before.seats.all(seat => {
     away = seat.away else return true
     not after.is_present(seat.member) or seat.member == user_id or away.back_on <= this_monday

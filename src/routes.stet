@@ -4,6 +4,7 @@ import server/http
 import server/jobs
 import ./account
 import ./account_mail
+import ./breaks
 import ./check_ins
 import ./circle
 import ./goals
@@ -13,7 +14,7 @@ import ./letters
 import ./people
 import ./promising
 import ./reset
-import ./state { database }
+import ./state { database, State }
 import ./time_zone
 import ./waiting
 
@@ -27,6 +28,7 @@ pub fn config() -> http.Config {
 // A file's add_routes serves its queries and mutations.
 pub fn add(edit router: backend.Router) {
   account.add_routes(edit router)
+  breaks.add_routes(edit router)
   check_ins.add_routes(edit router)
   circle.add_routes(edit router)
   goals.add_routes(edit router)
@@ -41,7 +43,14 @@ pub fn add(edit router: backend.Router) {
   router.background(() => account_mail.send_codes(database))
   router.background(() => account_mail.send_links(database))
   router.background(() => letters.send_all())
-  router.background(() => jobs.every(database, "greet the new week", 1h, letters.greet_new_week))
+  router.background(() => jobs.every(database, "greet the new week", 1h, begin_week))
+}
+
+// This runs every hour, since the club's time zone can change while the server is running. People
+// come back first, so that they get Monday's email even if the server starts late that day.
+fn begin_week(edit db: State, edit tx: backend.Tx) {
+  breaks.end_those_due(edit db, tx.now)
+  letters.greet_new_week(edit db, edit tx)
 }
 
 // Says who sent each request.

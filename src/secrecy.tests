@@ -4,6 +4,7 @@ import calls { Edit, Seen }
 import server/scenarios { Reply, TestClient, anonymous }
 import server/two_worlds
 import ./account { signed_in }
+import ./breaks
 import ./cards { Subject }
 import ./check_ins
 import ./circle
@@ -92,13 +93,14 @@ test "neither a new watcher nor an admin can tell how an earlier promise was mar
   })
 }
 
-type Departure = leaves | is_removed
+type Departure = leaves | is_removed | takes_break
 
 fn depart(member: TestClient, name: Str, how: Departure) {
   admin = signed_in("admin")
   match how {
     :leaves => member.send(Server.circle.leave())
     :is_removed => admin.send(Server.circle.remove(id_of(admin, name)))
+    :takes_break => member.send(Server.breaks.start(monday(2)))
   }
 }
 
@@ -127,9 +129,22 @@ test "a watcher who has left, or was removed, learns nothing more of the promise
   })
 }
 
-test "once an author has left, or was removed, their last watcher learns nothing more" {
+// Unlike a leaver, they still see the clocks, so the check-in here isn't part of the secret.
+test "a watcher who is away learns nothing more of the promise, until they come back" {
   set_time_limit(5m)
-  how = each(Departure.leaves, :is_removed)
+  two_worlds.run(play, except: ["POST /_calls/breaks/come_back"], worlds => {
+    demonstrate_writes()
+    (ann, bo, cy) = trio_with_promise()
+    depart(ann, "Ann", :takes_break)
+    _ = worlds.secretly(owner: cy, outsiders: [copy ann], () => carry_on(bo))
+    cy.send(Server.check_ins.mark(watched_promise(cy), :kept, "Get well"))
+    try_guess(ann, "Bo")
+  })
+}
+
+test "once an author has left, was removed or is away, their last watcher learns nothing more" {
+  set_time_limit(5m)
+  how = each(Departure.leaves, :is_removed, :takes_break)
   two_worlds.run(play, worlds => {
     demonstrate_writes()
     (ann, bo, _) = trio_with_promise()
