@@ -147,7 +147,16 @@ test "someone who is away uses their open promise as before, but can't make one 
   })
 }
 
-type Exit = leaves | is_removed | is_disabled
+pub type Exit = leaves | is_removed | is_disabled
+
+pub fn lose_place(name: Str, how: Exit) {
+  admin = signed_in("admin")
+  match how {
+    :leaves => signed_in(name).send(Server.circle.leave())
+    :is_removed => admin.send(Server.circle.remove(id_of(admin, name)))
+    :is_disabled => admin.send(Server.people.set_disabled(id_of(admin, name), true))
+  }
+}
 
 test "someone who leaves during a break loses their place, and nobody's link changes" {
   how = each(Exit.leaves, :is_removed, :is_disabled)
@@ -158,12 +167,7 @@ test "someone who leaves during a break loses their place, and nobody's link cha
     wait(1m)
     others = admin.send(Server.circle.members()).filter(member => member.name != "Bo")
     since = checkpoint()
-    match how {
-      :leaves => bo.send(Server.circle.leave())
-      :is_removed => admin.send(Server.circle.remove(id_of(admin, "Bo")))
-      :is_disabled => admin.send(Server.people.set_disabled(id_of(admin, "Bo"), true))
-    }
-
+    lose_place("Bo", how)
     wait(1m)
     expect admin.send(Server.circle.members()) == others
     expect others.all(member => count_to(member.name, since) == 0)

@@ -1,11 +1,12 @@
 // A plain model of NOTES.md, for history.tests. It shares no logic with the server. It keeps each
-// member's watcher where the server keeps a list, and it numbers the weeks.
+// member's watcher and every break where the server keeps a list, and it numbers the weeks.
 import ./helpers { monday, server_time }
 import ./promise { Outcome, Words }
 
 pub const names: List<Text> = ["Ann", "Bo", "Cy", "Di", "Ed"]
 
-// People are numbered as in `names`. Someone who is alone is linked to themselves.
+// People are numbered as in `names`. Someone who is alone is linked to themselves, and someone who
+// is away has no link.
 pub data Link { watcher: Int, quiet_since: Moment }
 pub data Slot { author: Int, week: Int }
 
@@ -18,9 +19,15 @@ pub data Pledge {
   mark: Verdict? = none,
 }
 
+pub data Absence { since: Moment, until_week: Int }
+pub data PastBreak { person: Int, since: Moment, until: Moment }
+
 pub data Club {
+  order: List<Int> = [],
   links: Map<Int, Link> = Map(),
   last_check_ins: Map<Int, Moment> = Map(),  // or when they were admitted, if that's later
+  away: Map<Int, Absence> = Map(),
+  past_breaks: List<PastBreak> = [],
   asking: Set<Int> = Set(),
   pledges: Map<Slot, Pledge> = Map(),
 }
@@ -31,6 +38,9 @@ pub type Move =
   | decline
   | leave
   | remove
+  | go_away
+  | change_date
+  | come_back
   | make
   | reword
   | withdraw
@@ -39,7 +49,8 @@ pub type Move =
   | mark
 
 // The organizer admits, declines or removes `person`, who makes any other move themselves. With
-// `has_old_screen`, they're looking at words that the promise no longer has.
+// `has_old_screen`, they're looking at words that the promise no longer has. A break is until
+// the slot's week.
 pub data Step {
   move: Move,
   person: Int,
@@ -63,9 +74,12 @@ pub fn Club.watched_by(self, person: Int) -> Int? {
 pub fn Club.allows(self, step: Step) -> Bool {
   Step { move, person, slot, outcome, .. } = step
   match move {
-    :ask => return not @links.has(person)
+    :ask => return not @order.has(person)
     :admit | :decline => return @asking.has(person)
-    :leave | :remove => return @links.has(person)
+    :leave | :remove => return @order.has(person)
+    :go_away => return @links.has(person) and 1 <= slot.week - this_week() <= 8
+    :change_date => return @away.has(person) and 1 <= slot.week - this_week() <= 8
+    :come_back => return @away.has(person)
     :make =>
       return @links.has(person) and not @pledges.has(slot) and 0 <= slot.week - this_week() <= 1
     else => {}
@@ -83,14 +97,25 @@ pub fn Club.allows(self, step: Step) -> Bool {
   }
 }
 
-// `listed` is the order of the ring's screen, which settles a tie.
-pub fn Club.apply(edit self, step: Step, now: Moment, listed: [Int]) {
+pub fn Club.apply(edit self, step: Step, now: Moment) {
   Step { move, person, slot, words, outcome, .. } = step
   match move {
     :ask => _ = @asking.add(person)
-    :admit => @seat(person, now, listed)
+    :admit => @seat(person, now)
     :decline => _ = @asking.swap_remove(person)
-    :leave | :remove => @unseat(person)
+    :leave | :remove => {
+      if @away.swap_remove(person) is none { @unlink(person) }
+      @order.retain(other => other != person)
+    }
+    :go_away => {
+      @unlink(person)
+      @away[person] = Absence { since: now, until_week: slot.week }
+    }
+    :change_date => {
+      edit absence = @away.get(person) else never
+      absence.until_week = slot.week
+    }
+    :come_back => @relink(person, now)
     :make => @pledges[slot] = Pledge { words }
     :reword => @pledges[slot] = Pledge { words, writers: @pledges.get(slot)?.writers else never }
     :withdraw => _ = @pledges.swap_remove(slot)
@@ -110,10 +135,12 @@ pub fn Club.apply(edit self, step: Step, now: Moment, listed: [Int]) {
   }
 }
 
-fn Club.seat(edit self, newcomer: Int, now: Moment, listed: [Int]) {
+fn Club.seat(edit self, newcomer: Int, now: Moment) {
   _ = @asking.swap_remove(newcomer)
   @last_check_ins[newcomer] = now
-  overlooked = listed.min_by(person => @links.get(person)?.quiet_since else never) else newcomer
+  present = @order.filter(person => @links.has(person))
+  overlooked = present.min_by(person => @links.get(person)?.quiet_since else never) else newcomer
+  @order.insert(@order.find(overlooked) else 0, newcomer)
   @links[newcomer] = Link {
     watcher: @links.get(overlooked)?.watcher else newcomer,
     quiet_since: now,
@@ -122,13 +149,42 @@ fn Club.seat(edit self, newcomer: Int, now: Moment, listed: [Int]) {
   @links[overlooked] = Link { watcher: newcomer, quiet_since: now }
 }
 
-fn Club.unseat(edit self, leaver: Int) {
+fn Club.unlink(edit self, leaver: Int) {
+  watched = @watched_by(leaver)
   heir = @links.swap_remove(leaver)?.watcher else never
-  for person, edit link in @links {
-    if link.watcher == leaver {
-      link = Link { watcher: heir, quiet_since: @last_check_ins.get(person) else never }
-    }
+  if watched is some(person) {
+    @links[person] = Link { watcher: heir, quiet_since: @whole_wait(person) }
   }
+}
+
+fn Club.relink(edit self, returner: Int, now: Moment) {
+  since = @away.swap_remove(returner)?.since else never
+  @past_breaks.push(PastBreak { person: returner, since, until: now })
+  place = @order.find(returner) else never
+  onward = @order[place..] + @order[..place]
+  watched = onward.first_where(person => @links.has(person)) else returner
+  watcher = @links.get(watched)?.watcher else returner
+  if edit @links.get(watched) is some(link) { link.watcher = returner }
+  @links[returner] = Link { watcher, quiet_since: @whole_wait(returner) }
+}
+
+// Where a clock starts if it counts all the time since the last check-in, apart from breaks.
+fn Club.whole_wait(self, person: Int) -> Moment {
+  last = @last_check_ins.get(person) else never
+  taken = @past_breaks.filter(it => it.person == person and it.since >= last)
+  last + Duration.from_ms(taken.sum(it => (it.until - it.since).ms()))
+}
+
+// Brings back those whose Monday has come, and returns how many there were.
+pub fn Club.catch_up(edit self) -> Int {
+  var count = 0
+  for person, absence in copy @away {
+    if absence.until_week > this_week() { continue }
+    @relink(person, monday(absence.until_week).start_of_day())
+    count += 1
+  }
+
+  count
 }
 
 // What a card says, with names in place of numbers.

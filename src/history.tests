@@ -4,11 +4,12 @@ import calls { Edit, Seen }
 import random { Rng }
 import server/scenarios { Reply, TestClient, kill, start, wait }
 import ./account { joined, signed_in }
+import ./breaks
 import ./cards { Card, Subject }
 import ./check_ins
 import ./circle
 import ./club_model { Club, Move, Shown, Slot, Step, names, this_week }
-import ./helpers { monday, server_time }
+import ./helpers { monday, server_time, wait_until }
 import ./home
 import ./journal
 import ./main { play }
@@ -21,7 +22,11 @@ with scenarios
 
 test "the server agrees with the model for ten weeks, with every move both taken and refused" {
   set_time_limit(3m)
-  play(() => { expect play_history(1, days: 70).size == 2 * Move.all.size })
+  play(() => {
+    (tried, returns_by_date) = play_history(1, days: 70)
+    expect Move.all.filter(move => not (tried.has((move, true)) and tried.has((move, false)))) == []
+    expect returns_by_date > 0
+  })
 }
 
 test "the server agrees with the model for any three weeks" (seed: u64) {
@@ -29,13 +34,13 @@ test "the server agrees with the model for any three weeks" (seed: u64) {
   play(() => { _ = play_history(seed, days: 21) })
 }
 
-// Returns the moves that came up, each with whether it was allowed.
-fn play_history(seed: u64, days: Int) -> Set<(Move, Bool)> {
+// Returns the moves that came up, each with whether it was allowed, and how many breaks ran out.
+fn play_history(seed: u64, days: Int) -> (Set<(Move, Bool)>, Int) {
   for name in names { _ = joined(name) }
-  var club = Club {}, rng = random.new(seed), tried = Set<(Move, Bool)>()
+  var club = Club {}, rng = random.new(seed), tried = Set<(Move, Bool)>(), returns_by_date = 0
   for _ in 0..days {
     cast = sign_in_everyone()
-    for _ in 0..8 {
+    for _ in 0..10 {
       step = draw_step(club, edit rng)
       _ = tried.add((step.move, club.allows(step)))
       if club.allows(step) and step.move is :reword | :withdraw | :report | :note | :mark {
@@ -51,10 +56,21 @@ fn play_history(seed: u64, days: Int) -> Set<(Move, Bool)> {
       start([])
     }
 
-    wait(1h * (12 + rng.below(25)))
+    pass_time(1h * (12 + rng.below(25)))
+    returns_by_date += club.catch_up()
   }
 
-  tried
+  (tried, returns_by_date)
+}
+
+// A long wait moves the clock in jumps. This slows down as a week turns, so that breaks end on
+// time.
+fn pass_time(length: Duration) {
+  (end, turn) = (server_time() + length, monday(this_week() + 1).start_of_day())
+  if end < turn - 5m { return wait(length) }
+  wait_until(turn - 1m)
+  wait(2m)
+  if end > server_time() { wait_until(end) }
 }
 
 data Cast { organizer: TestClient, people: List<TestClient>, ids: List<Text> }
@@ -69,12 +85,15 @@ fn sign_in_everyone() -> Cast {
 }
 
 // Departures are rarer than admissions, or the ring would seldom grow.
-const moves: List<Move> =
-  Move.all + [Move.ask, :ask, :admit, :admit, :make, :make, :make, :note, :mark, :mark]
+const moves: List<Move> = Move.all
+  + [Move.ask, :ask, :ask, :admit, :admit, :admit, :go_away]
+  + [Move.make, :make, :make, :make, :note, :mark, :mark]
 
 // Most steps name a promise that exists, and is the person's own or the one that they watch.
 fn draw_step(club: Club, edit rng: Rng) -> Step {
-  (move, person) = (moves[rng.below(moves.size)], rng.below(names.size))
+  (move, away) = (moves[rng.below(moves.size)], club.away.keys())
+  picks_away = move is :change_date | :come_back and not away.is_empty() and rng.below(2) == 0
+  person = if picks_away { away[rng.below(away.size)] } else { rng.below(names.size) }
   var author = person
   if move is :note | :mark {
     author = if rng.below(3) == 0 {
@@ -86,7 +105,9 @@ fn draw_step(club: Club, edit rng: Rng) -> Step {
 
   var week = this_week() - 1 + rng.below(4)
   made = club.journal(author)
-  if move is not :make and not made.is_empty() and rng.below(5) > 0 {
+  if move is :go_away | :change_date {
+    week = this_week() + [0, 1, 1, 1, 2, 8, 9][rng.below(7)]
+  } else if move is not :make and not made.is_empty() and rng.below(5) > 0 {
     week = made[rng.below(min(made.size, 3))].week
   }
 
@@ -101,13 +122,13 @@ fn draw_step(club: Club, edit rng: Rng) -> Step {
 }
 
 fn take_step(cast: Cast, edit club: Club, step: Step) {
-  listed =
-    cast.organizer.send(Server.circle.members()).map(member => cast.ids.find(member.id) else never)
   sent_at = server_time()
   status = send_step(cast, club, step).status()
   if club.allows(step) {
     expect status == 200
-    club.apply(step, sent_at, listed)
+
+    // A break counts from its reply, so that the model's clocks are never later than the server's.
+    club.apply(step, if step.move is :go_away { server_time() } else { sent_at })
   } else {
     expect 400 <= status < 500  // A 500 would mean that only `State.rules` had stopped it.
   }
@@ -134,6 +155,12 @@ fn send_step(cast: Cast, club: Club, step: Step) -> Reply {
     :decline => cast.organizer.post_call(Server.waiting.decline(id))
     :leave => client.post_call(Server.circle.leave())
     :remove => cast.organizer.post_call(Server.circle.remove(id))
+    :go_away => client.post_call(Server.breaks.start(date))
+    :change_date => {
+      shown_date = monday(club.away.get(person)?.until_week else 0)
+      client.post_call(Server.breaks.change_date(Edit.of(shown_date, date)))
+    }
+    :come_back => client.post_call(Server.breaks.come_back())
     :make => client.post_call(Server.promising.make(date, words))
     :reword => client.post_call(Server.promising.reword(date, Edit.of(was, words)))
     :withdraw => client.post_call(Server.promising.withdraw(seen))
@@ -145,10 +172,14 @@ fn send_step(cast: Cast, club: Club, step: Step) -> Reply {
 
 fn compare_screens(cast: Cast, club: Club) {
   members = cast.organizer.send(Server.circle.members())
-  expect members.size == club.links.size
+  expect members.map(member => member.name) == club.order.map(person => names[person])
+  for place, person in club.order {
+    expect members[place].back_on == club.away.get(person).map(it => monday(it.until_week))
+    expect members[place].watcher == club.watcher_of(person).map(watcher => names[watcher])
+  }
+
   for person, link in club.links {
     member = members.first_where(it => it.id == cast.ids[person]) else panic("they have no seat")
-    expect member.watcher == club.watcher_of(person).map(watcher => names[watcher])
 
     // The model has the time at which the call was sent, and steps are a second apart.
     expect member.quiet_since is some(since) and 0s <= since - link.quiet_since < 1s

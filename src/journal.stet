@@ -1,6 +1,7 @@
 // Someone's own past promises, which stay theirs even if they leave the ring.
 import time { Date }
 import server/backend { Now, User }
+import ./attendance
 import ./cards { Card }
 import ./record { Entry, Record }
 import ./state { State }
@@ -11,6 +12,7 @@ pub data Journal {
   this_monday: Date,
   record: Record,
   entries: List<Entry>,
+  weeks_away: List<Date>,
   promises: List<Card>,
   has_older: Bool,
 }
@@ -21,9 +23,17 @@ export query mine(user: User, db: State, now: Now, before: Date?) -> Journal {
   this_monday = weeks.containing(now, db.time_zone).monday
   own = cards.by_author(db, user, user.id, now)
   entries = own.map(card => Entry { monday: card.subject.monday, outcome: card.mark?.outcome })
+  weeks_away = attendance.weeks_away(db, user.id, now)
   var promises = own.reversed()
   if before is some(monday) { promises.retain(card => card.subject.monday < monday) }
   has_older = promises.size > page_size
   promises.truncate(page_size)
-  Journal { this_monday, record: record.sum_up(entries, this_monday), entries, promises, has_older }
+  Journal {
+    this_monday,
+    record: record.sum_up(entries, weeks_away, this_monday),
+    entries,
+    weeks_away,
+    promises,
+    has_older,
+  }
 }

@@ -1,10 +1,12 @@
 import test_tabs { css }
 import server/scenarios { wait }
 import ./account { signed_in }
+import ./breaks { Exit, lose_place }
 import ./check_ins
 import ./circle
-import ./helpers { monday, seated, trio, watched_promise }
+import ./helpers { monday, seated, trio, wait_until, watched_promise }
 import ./main { play }
+import ./people { id_of }
 import ./promising
 
 with scenarios, test_tabs
@@ -45,5 +47,48 @@ test "a journal with no promises, and then with none marked" {
     expect ann.open_tab("/journal").is_visible("Your journal begins with your first promise.")
     ann.send(Server.promising.make(monday(0), "Run"))
     expect ann.open_tab("/journal").texts(css(".stats dd")) == ["0 of 0", "–", "0 weeks", "0 weeks"]
+  })
+}
+
+fn keep_promise(week: Int) {
+  wait_until(monday(week).start_of_day() + 12h)
+  signed_in("Bo").send(Server.promising.make(monday(week), "Run"))
+  ann = signed_in("Ann")
+  ann.send(Server.check_ins.mark(watched_promise(ann), :kept, none))
+}
+
+test "a streak lasts through the weeks that were mostly a break" {
+  (hour, away, streaks) = each<(Int, Str, Str)>(
+    (60, "Mar 22, Mar 29", "4 weeks, 4 weeks"),  // noon on Wednesday
+    (108, "Mar 29", "1 week, 3 weeks"),          // noon on Friday
+  )
+
+  play(() => {
+    _ = trio()
+    for week in 0..3 { keep_promise(week) }
+    wait_until(monday(3).start_of_day() + 1h * hour)
+    signed_in("Bo").send(Server.breaks.start(monday(5)))
+    keep_promise(5)
+    tab = signed_in("Bo").open_tab("/journal")
+    expect tab.texts(css(".bead.away + small")).join(", ") == away
+    expect tab.texts(css(".stats dd"))[2..].join(", ") == streaks
+  })
+}
+
+test "a break counts while it lasts, and stops counting when its member loses their place" {
+  how = each(Exit.leaves, :is_removed, :is_disabled)
+  play(() => {
+    bo = seated("Bo")
+    bo.send(Server.breaks.start(monday(8)))
+    wait(24h * 8)
+    expect bo.send(Server.journal.mine(none)).weeks_away == [monday(0)]
+    lose_place("Bo", how)
+    wait(24h * 14)
+    admin = signed_in("admin")
+    if how is :is_disabled {
+      admin.send(Server.people.set_disabled(id_of(admin, "Bo"), false))
+    }
+
+    expect signed_in("Bo").open_tab("/journal").texts(css(".bead.away + small")) == ["Mar 1"]
   })
 }

@@ -9,12 +9,13 @@ pub data Record { kept: Int, missed: Int, streak: Int, best_streak: Int }
 
 // A streak counts kept promises, and ends at a missed one or a past week that had none. A promise
 // that's still waiting for its mark neither adds to it nor ends it, since that's the watcher's
-// doing. The entries have to be oldest first.
-pub fn sum_up(entries: [Entry], this_monday: Date) -> Record {
+// doing. Nor does a week away that has no promise. The entries have to be oldest first.
+pub fn sum_up(entries: [Entry], weeks_away: [Date], this_monday: Date) -> Record {
   var streak = 0, best_streak = 0
   for i, entry in entries {
     if entry.monday > this_monday { break }
-    if entry.outcome == :missed or (i > 0 and skips_a_week(entries[i - 1].monday, entry.monday)) {
+    if entry.outcome == :missed
+        or (i > 0 and skips_a_week(entries[i - 1].monday, entry.monday, weeks_away)) {
       streak = 0
     }
 
@@ -23,7 +24,7 @@ pub fn sum_up(entries: [Entry], this_monday: Date) -> Record {
   }
 
   latest = entries.last_where(entry => entry.monday <= this_monday)
-  has_lapsed = latest is some(entry) and skips_a_week(entry.monday, this_monday)
+  has_lapsed = latest is some(entry) and skips_a_week(entry.monday, this_monday, weeks_away)
   Record {
     kept: entries.count(entry => entry.outcome == :kept),
     missed: entries.count(entry => entry.outcome == :missed),
@@ -32,6 +33,7 @@ pub fn sum_up(entries: [Entry], this_monday: Date) -> Record {
   }
 }
 
-fn skips_a_week(earlier: Date, later: Date) -> Bool {
-  later.day_number() - earlier.day_number() > 7
+fn skips_a_week(earlier: Date, later: Date, weeks_away: [Date]) -> Bool {
+  weeks_between = (later.day_number() - earlier.day_number()) / 7 - 1
+  weeks_between > weeks_away.count(monday => earlier < monday < later)
 }

@@ -5,6 +5,7 @@ import server/members
 import server/private_rows { Private }
 import server/saved_state
 import server/store
+import ./attendance
 import ./letters
 import ./promise { Promise }
 import ./promise_rules { every_change, is_under_own_key }
@@ -36,6 +37,9 @@ pub type State {
   pub goals: store.Table<Text, Private<Goal>> = store.Table(),  // by user id
   pub unsubscribed: store.Table<Text, Moment> = store.Table(),  // when each user turned email off
   pub greeted_monday: time.Date? = none,  // the last week whose email has been queued
+
+  // When each break ended, by its member's id and when it began.
+  pub past_breaks: store.Table<(Text, Moment), Moment> = store.Table(),
 }
 
 pub State is store.Tables
@@ -58,13 +62,14 @@ pub State is saved_state.Stored {
   staff_role = Role.organizer.rank()  // The lowest rank for an export that takes `Staff`.
 
   fn add_to_change(before: State, edit after: State, edit tx: saved_state.Tx) {
+    attendance.record_changes(before.ring, edit after, tx.now)
     letters.announce_changes(before.ring, after.ring, edit tx)
   }
 
   // This runs after every change, whichever mutation, job or sign-up made it. If a rule is broken,
   // nothing is saved.
   fn rules(before: State, after: State, edit tx: saved_state.Tx) {
-    State { names, requests, ring, time_zone, promises, goals, unsubscribed, greeted_monday: _ } =
+    State { names, requests, ring, time_zone, promises, goals, unsubscribed, greeted_monday: _, past_breaks: _ } =
       after
 
     is_organizer = tx.role >= Role.organizer.rank()

@@ -17,6 +17,7 @@ view JournalScreen(before: Date? = none) at "/journal" in Shell {
   </header>
   if @mine.entries.is_empty() {
     <p class="empty">"Your journal begins with your first promise."</p>
+    if not @mine.weeks_away.is_empty() { <WeekStrip mine={@mine}/> }
   } else {
     <Figures mine={@mine}/>
     <WeekStrip mine={@mine}/>

@@ -5,6 +5,7 @@ li { display: grid; justify-items: center; gap: 0.25rem; margin: 0 }
 .kept { color: var(--success); background: var(--success-soft) }
 .missed { color: var(--destructive); background: var(--destructive-soft) }
 .open { color: var(--muted-foreground); border-style: dashed }
+.away { border-color: transparent; color: var(--muted-foreground); background: var(--muted) }
 .blank { color: var(--border) }
 
 @media (max-width: 48rem) {

@@ -10,11 +10,13 @@ table Bead | label: Str {
   kept     | "kept"
   missed   | "missed"
   open     | "not marked yet"
+  away     | "away"
   blank    | "no promise"
 }
 
 fn bead_for(mine: Journal, monday: Date) -> Bead {
-  entry = mine.entries.first_where(it => it.monday == monday) else return :blank
+  entry = mine.entries.first_where(it => it.monday == monday) 
+    else return if mine.weeks_away.has(monday) { :away } else { :blank }
   match entry.outcome {
     some(:kept) => :kept
     some(:missed) => :missed
@@ -33,6 +35,7 @@ pub view WeekStrip(mine: Journal) {
             :kept => <Icon name={icons.check}/>
             :missed => <Icon name={icons.x}/>
             :open => <Icon name={icons.ellipsis}/>
+            :away => <Icon name={icons.pause}/>
             :blank => {}
           }
         </span>
