@@ -9,9 +9,10 @@ import ./ring { Ring }
 import ./roles { Role }
 import ./state { Goal, PromiseKey, State }
 
-pub type Standing = outside | waiting | seated
+pub type Standing = outside | waiting | seated | away(back_on: Date)
 
 pub fn standing(db: State, user: User) -> Standing {
+  if db.ring.break_of(user.id) is some(away) { return :away(away.back_on) }
   if db.ring.has(user.id) { return :seated }
   if db.requests.has(user.id) { :waiting } else { :outside }
 }

@@ -69,8 +69,17 @@ pub State is saved_state.Stored {
   // This runs after every change, whichever mutation, job or sign-up made it. If a rule is broken,
   // nothing is saved.
   fn rules(before: State, after: State, edit tx: saved_state.Tx) {
-    State { names, requests, ring, time_zone, promises, goals, unsubscribed, greeted_monday: _, past_breaks: _ } =
-      after
+    State {
+      names,
+      requests,
+      ring,
+      time_zone,
+      promises,
+      goals,
+      unsubscribed,
+      greeted_monday: _,
+      past_breaks: _,
+    } = after
 
     is_organizer = tx.role >= Role.organizer.rank()
 

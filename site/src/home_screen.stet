@@ -7,6 +7,7 @@ import ./neighbors { Neighbors }
 import ./own_promises { OwnPromise }
 import ./promise_form { NewPromise }
 import ./shell { Shell }
+import ./taking_breaks { BreakOffer, OnBreak }
 import ./watching { WatchedPromises }
 import ./week_names { date_range }
 
@@ -18,6 +19,7 @@ view HomeScreen() at "/" in Shell {
     :outside => <AskForPlace/>
     :waiting => <Waiting is_organizer={@me.is_organizer}/>
     :seated => <ThisWeek own_name={@me.name} overview={@overview}/>
+    :away(back_on) => <OnBreak back_on={back_on} overview={@overview}/>
   }
 }
 
@@ -50,9 +52,10 @@ view ThisWeek(own_name: Str, overview: Overview) {
       } else {
         <h2>"Nobody to look after yet"</h2>
         <p class="empty">
-          "You're the only one in the ring. When someone joins, you'll watch each other."
+          "You're the only one in the ring for now. When someone joins or comes back from a break, you'll watch each other."
         </p>
       }
     </div>
   </div>
+  <BreakOffer/>
 }

@@ -7,7 +7,7 @@ import ../../src/cards { Card, Subject }
 import ../../src/promising { Outcome }
 import ./promise_card { PromiseCard }
 
-pub view OwnPromise(card: Card) {
+pub view OwnPromise(card: Card, is_away: Bool = false) {
   live decision = calls.deciding_on(card.subject)
   var is_rewording = false
 
@@ -36,7 +36,7 @@ pub view OwnPromise(card: Card) {
             class="ghost icon"
             aria-label="Withdraw"
             data-tip="Withdraw"
-            on.click={await withdraw(@decision.seen)}
+            on.click={await withdraw(@decision.seen, is_away)}
           >
             <Icon name={icons.trash}/>
           </button>
@@ -82,8 +82,14 @@ view RewordForm(subject: Subject, on.close) {
   </form>
 }
 
-fn withdraw(seen: Seen<Subject>) {
-  detail = "It will be deleted, with its notes. You can then make another for the same week."
+fn withdraw(seen: Seen<Subject>, is_away: Bool) {
+  afterward = if is_away {
+    "You can't make another until you're back."
+  } else {
+    "You can then make another for the same week."
+  }
+
+  detail = "It will be deleted, with its notes. {afterward}"
   if await dialog.confirm(
     "Withdraw this promise?",
     detail: detail,

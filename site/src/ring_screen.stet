@@ -9,6 +9,8 @@ import ../../src/circle { Member }
 import ./quiet { Warmth }
 import ./ring_picture { RingPicture }
 import ./shell { Shell }
+import ./taking_breaks { BreakOffer }
+import ./week_names { monday_name }
 
 view RingScreen() at "/ring" in Shell {
   live me = await Server.account.me()
@@ -32,16 +34,21 @@ view RingScreen() at "/ring" in Shell {
       <MemberTable members={@members} may_remove={@me.is_organizer}/>
     </div>
   }
-  if @me.standing is :seated {
-    <section>
+  match @me.standing {
+    :seated => <BreakOffer><LeaveButton is_away={false}/></BreakOffer>
+    :away(back_on) => <section>
       <div class="row">
-        <p class="muted">"Need a break? The ring will close up behind you."</p>
-        <button class="end" on.click={await leave()}>
-          <Icon name={icons.log_out}/>"Leave the ring"
-        </button>
+        <p class="muted">"You're on a break until {monday_name(back_on)}."</p>
+        <a class="button end" href="/">"Change or end it"</a>
+        <LeaveButton is_away={true}/>
       </div>
     </section>
+    :outside | :waiting => {}
   }
+}
+
+view LeaveButton(is_away: Bool) {
+  <button on.click={await leave(is_away)}><Icon name={icons.log_out}/>"Leave the ring"</button>
 }
 
 view Legend() {
@@ -104,8 +111,14 @@ view Cell(member: Member, field: Str) {
   }
 }
 
-fn leave() {
-  detail = "Your watcher will take over the person you look after, with any open promise. You keep your own promises. To come back, you'll need to be admitted again."
+fn leave(is_away: Bool) {
+  effect = if is_away {
+    "Your break will end, and you'll lose your place."
+  } else {
+    "Your watcher will take over the person you look after, with any open promise."
+  }
+
+  detail = "{effect} You keep your own promises. To come back, you'll need to be admitted again."
   if await dialog.confirm(
     "Leave the ring?",
     detail: detail,

@@ -15,7 +15,7 @@ table Bead | label: Str {
 }
 
 fn bead_for(mine: Journal, monday: Date) -> Bead {
-  entry = mine.entries.first_where(it => it.monday == monday) 
+  entry = mine.entries.first_where(it => it.monday == monday)
     else return if mine.weeks_away.has(monday) { :away } else { :blank }
   match entry.outcome {
     some(:kept) => :kept
