@@ -1,7 +1,8 @@
 import test_tabs { css }
 import server/scenarios { becomes_true, wait }
 import ./account { signed_in }
-import ./helpers { asking, seated, trio }
+import ./breaks
+import ./helpers { asking, monday, seated, trio }
 import ./main { play }
 
 with scenarios, test_tabs
@@ -50,5 +51,24 @@ test "a member who types the organizers' address isn't shown who is waiting" {
   play(() => {
     (ann, _) = (seated("Ann"), asking("Di"))
     expect not ann.open_tab("/organize").screen().contains("Di")
+  })
+}
+
+test "an organizer sees who is away, and admits someone while everyone is" {
+  play(() => {
+    ((ann, bo, cy), _) = (trio(), asking("Di"))
+    tab = signed_in("admin").open_tab("/organize")
+    expect not tab.is_visible("On a break")
+    cy.send(Server.breaks.start(monday(2)))
+    ann.send(Server.breaks.start(monday(1)))
+    expect becomes_true(5s, () => tab.texts(css(".on-break strong")) == ["Ann", "Cy"])
+    expect tab.texts(css(".on-break small"))
+      == ["Away until Monday, Mar 8", "Away until Monday, Mar 15"]
+    expect tab.is_visible("The next newcomer will pair up with Bo.")
+
+    bo.send(Server.breaks.start(monday(1)))
+    expect becomes_true(5s, () => tab.has_text(css("main"), "Everyone is away"))
+    tab.click("Admit Di")
+    expect tab.is_visible("Di is in the ring, and has no watcher yet.")
   })
 }

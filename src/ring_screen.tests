@@ -1,7 +1,8 @@
 import test_tabs { css }
 import server/scenarios { becomes_true, wait }
 import ./account { signed_in }
-import ./helpers { links, seated, trio }
+import ./breaks
+import ./helpers { links, listing, monday, quartet, seated, trio }
 import ./main { play }
 
 with scenarios, test_tabs
@@ -51,5 +52,33 @@ test "an organizer removes the only member" {
     tab.click("Remove Ann")
     tab.click("Remove them")
     expect tab.has_text(css("main"), "Nobody is in the ring yet.")
+  })
+}
+
+test "the table says who is away and until when, and the picture's links pass them by" {
+  play(() => {
+    (_, bo, cy, _) = quartet()
+    bo.send(Server.breaks.start(monday(2)))
+    cy.send(Server.breaks.start(monday(1)))
+    wait(24h * 2)
+
+    tab = bo.open_tab("/ring")
+    expect tab.texts(css("td")).chunks(3).map(row => row.join("|")) == [
+      "Di|Ann|2 days",
+      "Ann|Di|2 days",
+      "Bo (you)|Away until Monday, Mar 15|",
+      "Cy|Away until Monday, Mar 8|",
+    ]
+
+    expect tab.texts(css(".seat.away .name")) == ["You", "Cy"] and tab.count(css(".arrow")) == 2
+
+    // Ann is on the left, and her arrow goes the long way round to Di, who is at the bottom.
+    path = tab.attribute(css(".next .shaft"), "d") else panic("there's no arrow")
+    expect path.starts_with("M -137.") and path.contains(" 0 1 1 36.")
+
+    tab.click("Leave the ring")
+    expect tab.screen().contains("Your break will end, and you'll lose your place.")
+    tab.click("Leave")
+    expect listing() == "Ann Cy Di"
   })
 }

@@ -20,6 +20,9 @@ text { text-anchor: middle; fill: var(--foreground) }
 .me .initial { fill: var(--primary-foreground) }
 .name { font-size: 14px }
 .me .name { font-weight: 700 }
+.away circle { fill: var(--muted); stroke: var(--muted-foreground); stroke-dasharray: 3 3 }
+.away text, .away .initial { fill: var(--muted-foreground) }
+.away .initial { font-size: 15px }
 .left { text-anchor: end }
 .right { text-anchor: start }
 

@@ -1,11 +1,14 @@
 // The ring as a drawing. The viewer is at the top, and each arrow runs clockwise from a watcher to
-// the person whom they look after.
+// the person whom they look after. Someone who is away sits outside the arrows, beside their place.
 import extra/zoomable { Zoomable }
 import ../../src/circle { Member }
 import ./quiet
+import ./week_names { monday_name }
 
 const least_radius = 140.0
 const seat_radius = 23.0
+const away_seat_radius = 16.0
+const away_offset = 28.0
 const degree = 3.141592653589793 / 180.0
 
 // With more members than this, the names are too small to read without zooming in.
@@ -25,7 +28,9 @@ view Drawing(members: List<Member>) {
   radius = max(least_radius, F64(members.size) * 15.0)
   step = 360.0 / F64(max(1, members.size))
   top = members.find_where(member => member.is_me) else 0
-  (across, down) = (radius + 125.0, radius + 60.0)
+  away_count = members.count(member => member.back_on is not none)
+  edge = radius + (if away_count > 0 { away_offset + away_seat_radius } else { seat_radius })
+  (across, down) = (edge + 102.0, edge + 37.0)
 
   <svg
     viewBox="{-across} {-down} {2.0 * across} {2.0 * down}"
@@ -36,6 +41,7 @@ view Drawing(members: List<Member>) {
     <g transform="scale({radius / least_radius})">
       <text class="count" y="6">"{members.size}"</text>
       <text class="caption" y="32">"in the ring"</text>
+      if away_count > 0 { <text class="caption" y="50">"({away_count} away)"</text> }
     </g>
     for i, member in members {
       angle = step * F64(i - top)
@@ -45,12 +51,25 @@ view Drawing(members: List<Member>) {
           class.next={member.is_most_overlooked}
         >
           <title>"{watcher} watches {member.name}"</title>
-          <Arrow radius={radius} start={angle - step} end={angle}/>
+          <Arrow
+            radius={radius}
+            start={angle - step * F64(seats_from_watcher(members, i))}
+            end={angle}
+          />
         </g>
       }
       <Seat member={member} radius={radius} angle={angle}/>
     }
   </svg>
+}
+
+fn seats_from_watcher(members: [Member], at: Int) -> Int {
+  var seats = 1
+  while seats < members.size and members[(at - seats).floor_mod(members.size)].back_on is not none {
+    seats += 1
+  }
+
+  seats
 }
 
 // Angles are in degrees, clockwise from the top.
@@ -61,8 +80,9 @@ fn point(radius: F64, angle: F64) -> (F64, F64) {
 view Arrow(radius: F64, start: F64, end: F64) {
   (tail, head) = (start + clearance(radius, 6.0), end - clearance(radius, 14.0))
   ((x1, y1), (x2, y2)) = (point(radius, tail), point(radius, head))
+  large_arc = if head - tail > 180.0 { 1 } else { 0 }
 
-  <path class="shaft" d="M {x1} {y1} A {radius} {radius} 0 0 1 {x2} {y2}"/>
+  <path class="shaft" d="M {x1} {y1} A {radius} {radius} 0 {large_arc} 1 {x2} {y2}"/>
   <path class="head" d="M -1 -6 L 10 0 L -1 6 Z" transform="translate({x2} {y2}) rotate({head})"/>
 }
 
@@ -70,11 +90,21 @@ view Arrow(radius: F64, start: F64, end: F64) {
 fn clearance(radius: F64, gap: F64) -> F64 { (seat_radius + gap) / radius / degree }
 
 view Seat(member: Member, radius: F64, angle: F64) {
-  (x, y) = point(radius, angle)
-  (name_x, name_y) = point(radius + seat_radius + 14.0, angle)
+  is_away = member.back_on is not none
+  (distance, size) = if is_away {
+    (radius + away_offset, away_seat_radius)
+  } else {
+    (radius, seat_radius)
+  }
 
-  <g class="seat" class.me={member.is_me}>
-    <circle cx={x.round()} cy={y.round()} r={seat_radius}/>
+  (x, y) = point(distance, angle)
+  (name_x, name_y) = point(distance + size + 14.0, angle)
+
+  <g class="seat" class.me={member.is_me} class.away={is_away}>
+    if member.back_on is some(monday) {
+      <title>"{member.name} is away until {monday_name(monday)}"</title>
+    }
+    <circle cx={x.round()} cy={y.round()} r={size}/>
     <text class="initial" x={x} y={y}>{first_letters(member.name.trim(), 1)}</text>
     <text class="name" class.left={x < -30.0} class.right={x > 30.0} x={name_x} y={name_y}>
       if member.is_me { "You" } else { {short_name(member.name)} }

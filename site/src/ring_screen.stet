@@ -29,7 +29,7 @@ view RingScreen() at "/ring" in Shell {
     <div class="columns halves">
       <div class="stack">
         <RingPicture members={@members}/>
-        if @members.size > 1 { <Legend/> }
+        if @members.any(member => member.watcher is not none) { <Legend/> }
       </div>
       <MemberTable members={@members} may_remove={@me.is_organizer}/>
     </div>
@@ -92,7 +92,10 @@ view Cell(member: Member, field: Str) {
     "name" => <strong>
       {member.name} if member.is_me { " (you)" }
     </strong>
-    "watcher" => "{member.watcher else "Nobody yet"}"
+    "watcher" => match member.back_on {
+      some(monday) => <span class="muted">"Away until {monday_name(monday)}"</span>
+      none => "{member.watcher else "Nobody yet"}"
+    }
     "quiet_since" => if member.watcher is not none {
       <span class="status {quiet.warmth(member.quiet_days).tone}">
         {quiet.describe(member.quiet_days)}
@@ -132,7 +135,12 @@ fn leave(is_away: Bool) {
 }
 
 fn remove(member: Member) {
-  detail = "Their watcher will take over the person they look after, with any open promise."
+  detail = if member.back_on is none {
+    "Their watcher will take over the person they look after, with any open promise."
+  } else {
+    "Their break will end, and they'll lose their place."
+  }
+
   if await dialog.confirm(
     "Remove {member.name}?",
     detail: detail,
