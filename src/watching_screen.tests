@@ -1,7 +1,8 @@
 import test_tabs { css }
 import server/scenarios { becomes_true, wait }
+import ./check_ins
 import ./circle
-import ./helpers { monday, seated, trio_with_promise }
+import ./helpers { monday, seated, trio_with_promise, watched_promise }
 import ./main { play }
 import ./promising
 
@@ -87,5 +88,39 @@ test "an author owns up early, and the marked promise moves below the open one" 
     tab.click("Mark missed")
     tab.click("Yes, missed")
     expect tab.texts(css("#theirs .badge")) == ["Next week", "Missed"]
+  })
+}
+
+test "the reminder counts the promises whose week is over, until they're marked" {
+  play(() => {
+    (ann, bo, _) = trio_with_promise()
+    bo.send(Server.promising.make(monday(1), "Swim"))
+    early = ann.open_tab("/")
+    expect not early.screen().contains("waiting for your mark")
+    early.close()
+    wait(24h * 14)
+    tab = ann.open_tab("/")
+    expect tab.is_visible("2 of Bo's promises are waiting for your mark")
+    ann.send(Server.check_ins.mark(watched_promise(ann), :kept, none))
+    expect becomes_true(5s, () => tab.is_visible("Bo's promise is waiting for your mark"))
+    tab.click("Mark kept")
+    tab.click("Yes, kept")
+    expect not tab.screen().contains("waiting for your mark")
+  })
+}
+
+// This runs in Chromium, since it needs a layout. The phone's bars cover 60 pixels at each end.
+test "on a phone, a promise that waits for a mark shows at the top, which leads to it" {
+  set_time_limit(2m)
+  play(() => {
+    (ann, _, _) = trio_with_promise()
+    ann.send(Server.promising.make(monday(0), "Read"))
+    wait(24h * 7)
+    (tab, reminder) = (ann.open_tab("/"), "Bo's promise is waiting for your mark")
+    tab.resize(390, 700)
+    expect 60.0 < tab.bounding_box(reminder).y < 200.0 and tab.bounding_box("Mark kept").y > 700.0
+    tab.click(reminder)
+    expect becomes_true(5s, () => tab.bounding_box("Mark kept").y < 600.0)
+    expect tab.bounding_box(css("#theirs .promise")).y > 60.0
   })
 }

@@ -8,7 +8,7 @@ import ./own_promises { OwnPromise }
 import ./promise_form { NewPromise }
 import ./shell { Shell }
 import ./taking_breaks { BreakOffer, OnBreak }
-import ./watching { WatchedPromises }
+import ./watching { MarkReminder, WatchedPromises }
 import ./week_names { date_range }
 
 view HomeScreen() at "/" in Shell {
@@ -25,6 +25,7 @@ view HomeScreen() at "/" in Shell {
 
 view ThisWeek(own_name: Str, overview: Overview) {
   <title>"This week"</title>
+  if overview.watched is some(watched) { <MarkReminder watched={watched}/> }
   <header>
     <hgroup><h1>"This week"</h1><p>{date_range(overview.monday)}</p></hgroup>
     if overview.watcher is some(watcher) and overview.watched is some(watched) {

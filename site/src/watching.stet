@@ -8,6 +8,23 @@ import ../../src/home { Watched }
 import ../../src/promising { Outcome }
 import ./promise_card { PromiseCard }
 
+// On a phone, these promises are below all of the member's own. The oldest that's open comes first.
+pub view MarkReminder(watched: Watched) {
+  due = watched.promises.count(card => card.mark is none and card.timing is :over)
+
+  if due > 0 {
+    <p class="alert warning written">
+      <a href="#theirs">
+        if due == 1 {
+          "{watched.name}'s promise is waiting for your mark"
+        } else {
+          "{due} of {watched.name}'s promises are waiting for your mark"
+        }
+      </a>
+    </p>
+  }
+}
+
 pub view WatchedPromises(watched: Watched) {
   open_first = watched.promises.sorted_by(card => card.mark is not none)
 
