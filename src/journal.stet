@@ -9,6 +9,7 @@ import ./weeks
 
 // `record` and `entries` cover every promise, and `promises` has one page of them, newest first.
 pub data Journal {
+  first_monday: Date,
   this_monday: Date,
   record: Record,
   entries: List<Entry>,
@@ -28,7 +29,12 @@ export query mine(user: User, db: State, now: Now, before: Date?) -> Journal {
   if before is some(monday) { promises.retain(card => card.subject.monday < monday) }
   has_older = promises.size > page_size
   promises.truncate(page_size)
+
+  // Their first admission may not have been saved, but it came before any promise or break.
+  admitted = weeks.containing(db.first_admitted.get(user.id) else now, db.time_zone).monday
+  mondays = entries.map(entry => entry.monday) + weeks_away + [admitted, this_monday]
   Journal {
+    first_monday: mondays.min() else never,
     this_monday,
     record: record.sum_up(entries, weeks_away, this_monday),
     entries,

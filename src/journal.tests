@@ -8,6 +8,7 @@ import ./helpers { monday, seated, trio, wait_until, watched_promise }
 import ./main { play }
 import ./people { id_of }
 import ./promising
+import ./waiting
 
 with scenarios, test_tabs
 
@@ -46,7 +47,21 @@ test "a journal with no promises, and then with none marked" {
     ann = seated("Ann")
     expect ann.open_tab("/journal").is_visible("Your journal begins with your first promise.")
     ann.send(Server.promising.make(monday(0), "Run"))
-    expect ann.open_tab("/journal").texts(css(".stats dd")) == ["0 of 0", "–", "0 weeks", "0 weeks"]
+    tab = ann.open_tab("/journal")
+    expect tab.texts(css(".stats dd")) == ["–", "–", "0 weeks", "0 weeks"]
+    expect tab.texts(css(".bead + small")) == ["Mar 1"]
+  })
+}
+
+test "a journal's weeks begin at its owner's first admission, even if they promise later" {
+  play(() => {
+    (ann, admin) = (seated("Ann"), signed_in("admin"))
+    wait(24h * 14)
+    ann.send(Server.circle.leave())
+    ann.send(Server.waiting.ask(""))
+    _ = admin.send(Server.waiting.admit(id_of(admin, "Ann")))
+    ann.send(Server.promising.make(monday(3), "Run"))
+    expect ann.open_tab("/journal").texts(css(".bead + small")) == ["Mar 1", "Mar 8", "Mar 15"]
   })
 }
 

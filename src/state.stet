@@ -38,6 +38,9 @@ pub type State {
   pub unsubscribed: store.Table<Text, Moment> = store.Table(),  // when each user turned email off
   pub greeted_monday: time.Date? = none,  // the last week whose email has been queued
 
+  // By user id. Earlier releases didn't save this, so it lacks the people whom they admitted.
+  pub first_admitted: store.Table<Text, Moment> = store.Table(),
+
   // When each break ended, by its member's id and when it began.
   pub past_breaks: store.Table<(Text, Moment), Moment> = store.Table(),
 }
@@ -78,6 +81,7 @@ pub State is saved_state.Stored {
       goals,
       unsubscribed,
       greeted_monday: _,
+      first_admitted: _,
       past_breaks: _,
     } = after
 

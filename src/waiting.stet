@@ -55,6 +55,7 @@ export mutation admit(_: Staff, edit db: State, edit tx: Tx, id: Text) -> Placem
 
   close_request(edit db, id)
   db.ring.admit(id, tx.now)
+  if not db.first_admitted.has(id) { db.first_admitted.insert(id, tx.now) }
   Placement {
     watcher: name_of(db, try db.ring.watcher_of(id)),
     watched: name_of(db, try db.ring.watched_by(id)),

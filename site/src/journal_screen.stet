@@ -38,7 +38,12 @@ view Figures(mine: Journal) {
   marked = record.kept + record.missed
 
   <dl class="stats">
-    <div><dt>"Promises kept"</dt><dd>"{record.kept} of {marked}"</dd></div>
+    <div>
+      <dt>"Promises kept"</dt>
+      <dd>
+        if marked == 0 { "–" } else { "{record.kept} of {marked}" }
+      </dd>
+    </div>
     <div>
       <dt>"Share kept"</dt>
       <dd>

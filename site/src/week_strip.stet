@@ -4,7 +4,7 @@ import locale
 import time { Date }
 import ../../src/journal { Journal }
 
-const weeks_shown = 12
+const most_weeks_shown = 12
 
 table Bead | label: Str {
   kept     | "kept"
@@ -25,7 +25,10 @@ fn bead_for(mine: Journal, monday: Date) -> Bead {
 }
 
 pub view WeekStrip(mine: Journal) {
-  <ol aria-label="The last {weeks_shown} weeks">
+  weeks_since_joining = (mine.this_monday.day_number() - mine.first_monday.day_number()) / 7
+  weeks_shown = min(weeks_since_joining + 1, most_weeks_shown)
+
+  <ol aria-label="Recent weeks">
     for place in 1..=weeks_shown {
       monday = mine.this_monday.plus_days(7 * (place - weeks_shown)) else continue
       bead = bead_for(mine, monday)
