@@ -1,4 +1,4 @@
-"""Admits 200 people to the real server, has 100 neighbors leave together, and then kills it."""
+"""Admits 200 people to the real server, has 100 neighbors take breaks and then leave, and kills it."""
 import concurrent.futures
 import contextlib
 import http.client
@@ -87,7 +87,16 @@ def ask_for_place(server, admin, name):
 
 
 def links(admin):
-    return [(member["watcher"], member["name"]) for member in admin.call("circle/members")]
+    return [(member.get("watcher"), member["name"]) for member in admin.call("circle/members")]
+
+
+def ring_of(names):
+    return [(names[i - 1], name) for i, name in enumerate(names)]
+
+
+def together(callers, route, **arguments):
+    with concurrent.futures.ThreadPoolExecutor(20) as pool:
+        list(pool.map(lambda caller: caller.call(route, **arguments), callers))
 
 
 def check(server):
@@ -101,11 +110,17 @@ def check(server):
         order = [name for _, name in links(admin)]
         assert sorted(order) == sorted(people)
         leavers, stayers = order[: SIZE // 2], order[SIZE // 2 :]
-        with concurrent.futures.ThreadPoolExecutor(20) as pool:
-            list(pool.map(lambda name: people[name].call("circle/leave"), leavers))
+        going = [people[name] for name in leavers]
+        together(going, "breaks/start", back_on=admin.call("breaks/choices")[-1])
 
     with server.running():
-        assert links(admin) == [(stayers[i - 1], name) for i, name in enumerate(stayers)]
+        assert links(admin) == [(None, name) for name in leavers] + ring_of(stayers)
+        together(going[::2], "breaks/come_back")
+        assert [link for link in links(admin) if link[0]] == ring_of(leavers[::2] + stayers)
+        together(going, "circle/leave")
+
+    with server.running():
+        assert links(admin) == ring_of(stayers)
 
 
 with tempfile.TemporaryDirectory() as temporary:
