@@ -8,6 +8,10 @@ import ./weeks
 export query choices(_: User, db: State, now: Now) -> List<Date> { return_dates(now, db.time_zone) }
 
 fn return_dates(now: Moment, zone: Str) -> List<Date> {
+  spec first_day = weeks.containing(now, zone).monday.day_number()
+  claim result.size == 8
+  claim every i in 0..8 { result[i].day_number() == first_day + 7 * (i + 1) }
+
   this_monday = weeks.containing(now, zone).monday
   List.filled_by(8, i => this_monday.plus_days(7 * (i + 1)) else panic("it isn't the year 9999"))
 }
@@ -20,9 +24,12 @@ spec fn is_among_next_eight_mondays(date: Date, now: Moment, zone: Str) -> Bool 
 fn check_return_date(date: Date, now: Moment, zone: Str) {
   claim succeeds == is_among_next_eight_mondays(date, now, zone)
 
-  if not return_dates(now, zone).has(date) {
-    fail calls.invalid("Choose one of the next eight Mondays.")
+  offered = return_dates(now, zone)
+  prove if is_among_next_eight_mondays(date, now, zone) {
+    offered[(date.day_number() - offered[0].day_number()) / 7] == date
   }
+
+  if not offered.has(date) { fail calls.invalid("Choose one of the next eight Mondays.") }
 }
 
 export mutation start(edit db: State, edit tx: Tx, back_on: Date) {

@@ -60,8 +60,29 @@ pub fn Ring.watcher_of(self, member: Str) -> Text? {
   @seats[try @link_to(try @position(member))].member
 }
 
+// Whether two seats' members are both present, and all those on the way from one to the other are
+// away.
+spec fn Ring.is_link(self, from: Int, to: Int) -> Bool {
+  0 <= from < @seats.size
+    and 0 <= to < @seats.size
+    and from != to
+    and @seats[from].away is none
+    and @seats[to].away is none
+    and every at in 0..@seats.size {
+      if from < at < to or to < from < at or at < to < from { @seats[at].away is not none }
+    }
+}
+
+spec fn Ring.has_no_link(self, at: Int) -> Bool {
+  @seats[at].away is not none
+    or every other in 0..@seats.size { other == at or @seats[other].away is not none }
+}
+
 // These two return the seat at the link's other end.
 fn Ring.link_from(self, at: Int) -> Int? {
+  proved require 0 <= at < @seats.size
+  claim if result is some(to) { @is_link(at, to) } else { @has_no_link(at) }
+
   if @seats[at].away is not none { return none }
   for next in at + 1..@seats.size {
     if @seats[next].away is none { return next }
@@ -71,6 +92,9 @@ fn Ring.link_from(self, at: Int) -> Int? {
 }
 
 fn Ring.link_to(self, at: Int) -> Int? {
+  proved require 0 <= at < @seats.size
+  claim if result is some(from) { @is_link(from, at) } else { @has_no_link(at) }
+
   if @seats[at].away is not none { return none }
   if @seats[..at].find_last_where(seat => seat.away is none) is some(earlier) { return earlier }
   last = try @seats.find_last_where(seat => seat.away is none)
@@ -114,6 +138,12 @@ pub spec fn Ring.is_in_same_order(self, other: Ring) -> Bool {
       }
     }
   }
+}
+
+pub spec fn Ring.has_same_places(self, other: Ring) -> Bool {
+  @seats.size == other.seats.size
+    and every at in 0..@seats.size { @seats[at].member == other.seats[at].member }
+    and every member: Text { @position(member) == other.position(member) }
 }
 
 pub fn Ring.admit(edit self, newcomer: Str, now: Moment) {
@@ -211,6 +241,33 @@ fn Seat.count_whole_wait(edit self) {
 pub fn Ring.set_away(edit self, member: Str, back_on: Date, now: Moment) {
   proved require @has(member)
 
+  claim never panics
+  claim @has_same_places(old self)
+  claim @break_of(member) == Break { since: (old self).break_of(member)?.since else now, back_on }
+  claim every other: Text {
+    if other != member { @break_of(other) == (old self).break_of(other) }
+  }
+
+  // The links and their clocks change just as they do in `remove`.
+  claim every other: Text {
+    if @watcher_of(other) is not none {
+      if (old self).watcher_of(other) == member {
+        @watcher_of(other) == (old self).watcher_of(member)
+      } else {
+        @watcher_of(other) == (old self).watcher_of(other)
+      }
+    }
+  }
+
+  claim every other: Text { @waiting_since(other) == (old self).waiting_since(other) }
+  claim every other: Text {
+    if (old self).watcher_of(other) == member {
+      @quiet_since(other) == (old self).waiting_since(other)
+    } else {
+      @quiet_since(other) == (old self).quiet_since(other)
+    }
+  }
+
   at = @position(member) else never
   var seats = @seats
   if @link_from(at) is some(watched) { seats[watched].count_whole_wait() }
@@ -220,6 +277,8 @@ pub fn Ring.set_away(edit self, member: Str, back_on: Date, now: Moment) {
 
 // Ends the break of each member who is chosen.
 pub fn Ring.bring_back(edit self, now: Moment, is_chosen: fn(Str, Break) -> Bool) {
+  claim @has_same_places(old self)
+
   @seats = @seats.map(seat => {
     if seat.away is some(away) and is_chosen(seat.member, away) {
       Seat {
@@ -290,13 +349,30 @@ pub fn passing_through_is_no_check_in(
   ring.remove(newcomer)
 }
 
+// Otherwise someone could take a break to get a different watcher, or someone else to read. This
+// too is only here for its claim.
+pub fn a_break_leaves_every_link_as_it_was(
+  edit ring: Ring,
+  member: Text,
+  away: Break,
+  now: Moment,
+) {
+  proved require ring.is_present(member)
+  claim every other: Text { ring.watcher_of(other) == (old ring).watcher_of(other) }
+
+  ring.set_away(member, away.back_on, away.since)
+  ring.bring_back(now, (returner, _) => returner == member)
+}
+
 // Following the links from any present member leads to any other, so there's no second ring.
-pub proof fn there_is_one_ring(ring: Ring, start: Text, goal: Text) {
-  require ring.is_present(start) and ring.is_present(goal)
-  claim leads_to(ring, start, goal, distance(ring, start, goal))
+pub proof fn there_is_one_ring(ring: Ring, start: Text, goal: Text, steps: Int) {
+  require ring.is_present(start) and ring.is_present(goal) and steps >= distance(ring, start, goal)
+  claim leads_to(ring, start, goal, steps)
   decreases distance(ring, start, goal)
 
-  if start != goal and ring.watched_by(start) is some(next) { there_is_one_ring(ring, next, goal) }
+  if start != goal and ring.watched_by(start) is some(next) {
+    there_is_one_ring(ring, next, goal, steps - 1)
+  }
 }
 
 spec fn leads_to(ring: Ring, start: Str, goal: Str, steps: Int) -> Bool {
