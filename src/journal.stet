@@ -29,12 +29,8 @@ export query mine(user: User, db: State, now: Now, before: Date?) -> Journal {
   if before is some(monday) { promises.retain(card => card.subject.monday < monday) }
   has_older = promises.size > page_size
   promises.truncate(page_size)
-
-  // Their first admission may not have been saved, but it came before any promise or break.
-  admitted = weeks.containing(db.first_admitted.get(user.id) else now, db.time_zone).monday
-  mondays = entries.map(entry => entry.monday) + weeks_away + [admitted, this_monday]
   Journal {
-    first_monday: mondays.min() else never,
+    first_monday: first_week(db, user.id, entries.map(entry => entry.monday) + weeks_away, now),
     this_monday,
     record: record.sum_up(entries, weeks_away, this_monday),
     entries,
@@ -42,4 +38,11 @@ export query mine(user: User, db: State, now: Now, before: Date?) -> Journal {
     promises,
     has_older,
   }
+}
+
+// Their first admission may not have been saved, but it came before any promise or week away.
+fn first_week(db: State, member: Str, known_weeks: [Date], now: Moment) -> Date {
+  admitted = min(db.first_admitted.get(member) else now, now)
+  monday = weeks.containing(admitted, db.time_zone).monday
+  min(known_weeks.min() else monday, monday)
 }

@@ -65,6 +65,12 @@ test "a journal's weeks begin at its owner's first admission, even if they promi
   })
 }
 
+test "if an earlier release admitted its owner, a journal begins with what's known of them" {
+  now = monday(5).start_of_day()
+  expect first_week(State {}, "ann", [monday(3), monday(2)], now) == monday(2)
+  expect first_week(State {}, "ann", [monday(6)], now) == monday(5)
+}
+
 fn keep_promise(week: Int) {
   wait_until(monday(week).start_of_day() + 12h)
   signed_in("Bo").send(Server.promising.make(monday(week), "Run"))
