@@ -271,6 +271,9 @@ pub fn mark_keeps_secrets(
   prove have_same_public_data(first, second)
   prove first.is_valid() and second.is_valid()
   prove if in_first is :sent(_) { identical(first.promise_at(key), second.promise_at(key)) }
+  prove first.ring.watched_by(user.id) == (old first).ring.watched_by(user.id)
+  prove first.promises.differs_only_at(old first.promises, key)
+  prove second.promises.differs_only_at(old second.promises, key)
   proof_only(identical(in_first, in_second) and look_alike(first, second, user.id))
 }
 
@@ -378,6 +381,11 @@ pub fn public_writes_keep_secrets(
 
   in_first = reply(() => send(edit first, edit first_tx, user, sent))
   in_second = reply(() => send(edit second, edit second_tx, user, sent))
+
+  // These steps keep the search short.
+  prove identical(first.ring, second.ring)
+  prove identical(in_first, in_second)
+  prove have_same_public_data(first, second)
   proof_only(
     identical(in_first, in_second)
       and have_same_public_data(first, second)
