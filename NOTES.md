@@ -1,10 +1,7 @@
 # Notes
 
 ## Open questions
-The ticket on breaks leaves these open. Each has the answer that the app gives today.
-
-- **May someone take breaks without end?** They may. They can put off their return every week and keep their place and streak, and each time that they go or come back, both neighbors get an email. An organizer can remove them. The alternative is a limit on how long or how often.
-- **Which time zone says whether a past week was mostly a break?** The club's present one. So a new zone can change the answer, and a streak, for a week in which a break began or ended. The alternative is to settle each week as it ends.
+- **May a watcher see the marks that someone else made?** Today they may not. The ticket on recent weeks asks for the last six weeks and the current streak, but a watcher reads only those old promises that they marked themselves, and that rule outranks it. So a week that someone else marked looks like one with no promise, and the count and the streak treat it as one. After a change of watcher, even for one week's break, the streak can therefore differ from the journal's. It's usually shorter, and is longer if the hidden mark is a miss in this week or in a week away. The alternative is to loosen the rule, so that a watcher sees every mark but not its promise's words or notes.
 
 ## Rules that always hold
 ### Who may do what
@@ -31,6 +28,8 @@ The ticket on breaks leaves these open. Each has the answer that the app gives t
 ### Breaks
 - Only you start your break or choose its date, which is one of the next eight Mondays after today.
 - Only you bring yourself back before that Monday, which goes by the club's time zone as it is then.
+- There's no limit on how many breaks someone takes, or how often they put off their return. An organizer can remove someone who never comes back.
+- The club's present time zone says whether a past week was mostly a break.
 - A break never changes the order of the members.
 - Someone who is away watches nobody and has no watcher. So nobody else can read their promises or goal, and they can read nobody else's.
 - The ring closes around them as if they had left, and they come back between the nearest members who are present.
@@ -48,6 +47,11 @@ The ticket on breaks leaves these open. Each has the answer that the app gives t
 - A marked promise never changes.
 - Nobody writes a note in someone else's name, or changes one that was sent.
 
+### Recent weeks
+- The row of recent weeks, its count and its streak are always about the person that you look after now. If you look after nobody, you see none of them.
+- They're made from that person's breaks, when they first joined, and the promises that you may read. Nothing in them depends on a promise that someone else marked, or on whether there is one.
+- Looking at them is no check-in, and changes nothing.
+
 ## Other rules that you'd notice
 - A week runs from Monday to Sunday in the club's time zone, which is UTC until an organizer sets it. Changing the zone doesn't move the deadline of a promise that's already made.
 - You can promise for this week or the next. An unmarked promise stays open, and doesn't stop you from making another.
@@ -63,5 +67,8 @@ The ticket on breaks leaves these open. Each has the answer that the app gives t
 - A marked promise stays on the first screen until its week is over, and for at least three days.
 - A streak counts kept promises. A missed one ends it, and so does a past week with no promise. One that's waiting for its mark does neither. Nor does a past week with no promise, if breaks add up to more than half of it, and the journal shows that week as away.
 - A journal's weeks begin when its owner was first admitted. For someone who was admitted before the app kept that date, they begin with their first promise or week away.
+- The row of recent weeks has the last six that are over, oldest first, and none from before the person first joined. If the app didn't keep that date, it begins with their first week away or the first promise that you may read. Weeks between leaving and being admitted again are in it too.
+- The row's count is of its weeks that show a mark. Its streak follows the usual rule, so it can reach back past the row and include this week. Each is left out if there's nothing to count, and both are while there's no row.
+- A blank week in the row is called "nothing to show", and not "no promise" as in the journal. The row always says that it has only your own marks.
 - The top of the first screen says when a promise is waiting for your mark, which is once its week is over.
 - Members get an email from 08:00 on Monday, when they're admitted or come back, and when a neighbor changes, unless they're away or turn email off. No email says anything about a promise, and a name in one is put on a single line. Being declined or removed sends none.
