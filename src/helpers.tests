@@ -5,10 +5,12 @@ import server/scenarios { TestClient, checkpoint, wait }
 import ./account { joined, signed_in }
 import ./breaks
 import ./cards { Subject }
+import ./check_ins
 import ./circle
 import ./goals
 import ./home
 import ./people { id_of, invited }
+import ./promise { Outcome }
 import ./promising
 import ./time_zone { from_utc_to }
 import ./waiting
@@ -88,6 +90,25 @@ pub fn trio_with_promise() -> (TestClient, TestClient, TestClient) {
   (ann, bo, cy) = trio()
   bo.send(Server.promising.make(monday(0), "Run twice"))
   (ann, bo, cy)
+}
+
+// Each letter is a week, at whose Monday noon the author promises and their watcher marks it: k is
+// kept, m is missed, o is left open, and - has no promise. This stops at the last of those Mondays.
+pub fn play_weeks(author: Str, history: Str, marked_by: Str = "Ann", from: Int = 0) {
+  for i, letter in history.bytes {
+    wait_until(monday(from + i).start_of_day() + 12h)
+    if letter == '-' { continue }
+    member = signed_in(author)
+    member.send(Server.promising.make(monday(from + i), "Run"))
+    if letter == 'o' { continue }
+    outcome: Outcome = if letter == 'k' { :kept } else { :missed }
+    member.send(Server.promising.report(newest_promise(member), outcome))
+    signed_in(marked_by).send(Server.check_ins.mark(newest_promise(member), outcome, none))
+  }
+}
+
+fn newest_promise(member: TestClient) -> Seen<Subject> {
+  Seen.of(member.send(Server.home.overview()).promises.last()?.subject else never)
 }
 
 // `two_worlds` makes up an outsider's writes from those that worked in the scene. So this has a

@@ -4,10 +4,11 @@ import server/backend { Now, User }
 import ./access
 import ./account { name_of }
 import ./cards { Card }
+import ./recent_weeks { RecentWeeks }
 import ./state { Goal, State }
 import ./weeks { Timing }
 
-pub data Watched { id: Text, name: Text, goal: Text, promises: List<Card> }
+pub data Watched { id: Text, name: Text, goal: Text, promises: List<Card>, recent: RecentWeeks }
 
 // A week that the user could still make a promise for.
 pub data FreeWeek { monday: Date, timing: Timing }
@@ -32,6 +33,7 @@ export query overview(user: User, db: State, now: Now) -> Overview {
       name: name_of(db, id),
       goal: access.goal_of(db, user, id),
       promises: current_promises(db, user, id, now),
+      recent: recent_weeks.of(db, user, id, now),
     }),
     goal: access.goal_of(db, user, user.id),
     promises: current_promises(db, user, user.id, now),

@@ -41,7 +41,7 @@ export query mine(user: User, db: State, now: Now, before: Date?) -> Journal {
 }
 
 // Their first admission may not have been saved, but it came before any promise or week away.
-fn first_week(db: State, member: Str, known_weeks: [Date], now: Moment) -> Date {
+pub fn first_week(db: State, member: Str, known_weeks: [Date], now: Moment) -> Date {
   admitted = min(db.first_admitted.get(member) else now, now)
   monday = weeks.containing(admitted, db.time_zone).monday
   min(known_weeks.min() else monday, monday)
