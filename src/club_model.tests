@@ -28,6 +28,7 @@ pub data Club {
   last_check_ins: Map<Int, Moment> = Map(),  // or when they were admitted, if that's later
   away: Map<Int, Absence> = Map(),
   past_breaks: List<PastBreak> = [],
+  first_weeks: Map<Int, Int> = Map(),  // when each person was first admitted
   asking: Set<Int> = Set(),
   pledges: Map<Slot, Pledge> = Map(),
 }
@@ -104,7 +105,7 @@ pub fn Club.apply(edit self, step: Step, now: Moment) {
     :admit => @seat(person, now)
     :decline => _ = @asking.swap_remove(person)
     :leave | :remove => {
-      if @away.swap_remove(person) is none { @unlink(person) }
+      if @away.has(person) { @end_break(person, now) } else { @unlink(person) }
       @order.retain(other => other != person)
     }
     :go_away => {
@@ -137,6 +138,7 @@ pub fn Club.apply(edit self, step: Step, now: Moment) {
 
 fn Club.seat(edit self, newcomer: Int, now: Moment) {
   _ = @asking.swap_remove(newcomer)
+  if not @first_weeks.has(newcomer) { @first_weeks[newcomer] = this_week() }
   @last_check_ins[newcomer] = now
   present = @order.filter(person => @links.has(person))
   overlooked = present.min_by(person => @links.get(person)?.quiet_since else never) else newcomer
@@ -157,9 +159,13 @@ fn Club.unlink(edit self, leaver: Int) {
   }
 }
 
+fn Club.end_break(edit self, person: Int, now: Moment) {
+  since = @away.swap_remove(person)?.since else never
+  @past_breaks.push(PastBreak { person, since, until: now })
+}
+
 fn Club.relink(edit self, returner: Int, now: Moment) {
-  since = @away.swap_remove(returner)?.since else never
-  @past_breaks.push(PastBreak { person: returner, since, until: now })
+  @end_break(returner, now)
   place = @order.find(returner) else never
   onward = @order[place..] + @order[..place]
   watched = onward.first_where(person => @links.has(person)) else returner
@@ -223,4 +229,45 @@ fn Club.cards_of(self, author: Int, shows_marked: fn(Int, Verdict) -> Bool) -> L
   }
 
   found.sorted_by(card => card.week)
+}
+
+// ## Recent weeks
+
+pub type Sign = kept | missed | waiting | away | blank
+
+pub fn Club.recent_weeks(self, reader: Int, author: Int) -> List<(Int, Sign)> {
+  var row = List<(Int, Sign)>()
+  for week in this_week() - 6..this_week() {
+    if week >= (@first_weeks.get(author) else never) { row.push((week, @sign(reader, author, week))) }
+  }
+
+  row
+}
+
+// This counts back from today, where the server counts forward from the first promise.
+pub fn Club.streak(self, reader: Int, author: Int) -> Int {
+  var streak = 0
+  for week in reverse 0..=this_week() {
+    match @sign(reader, author, week) {
+      :kept => streak += 1
+      :missed => return streak
+      :blank if week < this_week() => return streak
+      else => {}
+    }
+  }
+
+  streak
+}
+
+fn Club.sign(self, reader: Int, author: Int, week: Int) -> Sign {
+  if @pledges.get(Slot { author, week }) is some(pledge) {
+    verdict = pledge.mark else return :waiting
+    if verdict.watcher == reader { return if verdict.outcome is :kept { :kept } else { :missed } }
+  }
+
+  // Someone who has a watcher is present, so all of their breaks have ended.
+  taken = @past_breaks.filter(it => it.person == author)
+  (starts, ends) = (monday(week).start_of_day(), monday(week + 1).start_of_day())
+  time_away = taken.sum(it => max((min(it.until, ends) - max(it.since, starts)).ms(), 0))
+  if time_away > 84h.ms() { :away } else { :blank }
 }

@@ -2,13 +2,14 @@
 // and everyone's screens.
 import calls { Edit, Seen }
 import random { Rng }
+import time { Date }
 import server/scenarios { Reply, TestClient, kill, start, wait }
 import ./account { joined, signed_in }
 import ./breaks
 import ./cards { Card, Subject }
 import ./check_ins
 import ./circle
-import ./club_model { Club, Move, Shown, Slot, Step, names, this_week }
+import ./club_model { Club, Move, Shown, Sign, Slot, Step, names, this_week }
 import ./helpers { monday, server_time, wait_until }
 import ./home
 import ./journal
@@ -16,6 +17,7 @@ import ./main { play }
 import ./people { id_of }
 import ./promise { Words }
 import ./promising
+import ./recent_weeks { PastWeek, sign_of }
 import ./waiting
 
 with scenarios
@@ -191,13 +193,22 @@ fn compare_screens(cast: Cast, club: Club) {
     expect shown(overview.promises) == club.first_screen(person, person)
     expect overview.watched.map(it => shown(it.promises))
       == watched.map(other => club.first_screen(person, other))
+    expect overview.watched.map(it => signs(it.recent.weeks))
+      == watched.map(other => club.recent_weeks(person, other))
+    expect overview.watched?.recent.streak == watched.map(other => club.streak(person, other))
     expect shown(client.send(Server.journal.mine(none)).promises) == club.journal(person)
   }
 }
 
+fn week_number(date: Date) -> Int { (date.day_number() - monday(0).day_number()) / 7 }
+
+fn signs(row: [PastWeek]) -> List<(Int, Sign)> {
+  row.map(week => (week_number(week.monday), sign_of(week)))
+}
+
 fn shown(listed: [Card]) -> List<Shown> {
   listed.map(card => Shown {
-    week: (card.subject.monday.day_number() - monday(0).day_number()) / 7,
+    week: week_number(card.subject.monday),
     words: card.subject.words,
     writers: card.notes.map(note => note.writer),
     report: card.subject.report,

@@ -2,6 +2,7 @@ import server/scenarios { wait }
 import ./account { signed_in }
 import ./breaks
 import ./circle
+import ./club_model { Sign }
 import ./helpers { monday, play_weeks, quartet, seated, trio, wait_until }
 import ./home
 import ./main { play }
@@ -11,19 +12,30 @@ import ./waiting
 
 with scenarios
 
-// Returns a watcher's row, in the letters of `play_weeks` and with a for away, and its streak.
+pub fn sign_of(week: PastWeek) -> Sign {
+  entry = week.entry else return if week.is_away { :away } else { :blank }
+  match entry.outcome {
+    some(:kept) => :kept
+    some(:missed) => :missed
+    none => :waiting
+  }
+}
+
+table letter_for(sign: Sign) -> Str {
+  :kept    => "k"
+  :missed  => "m"
+  :waiting => "o"
+  :away    => "a"
+  :blank   => "-"
+}
+
+// Returns a watcher's row and its streak.
 fn row_for(watcher: Str) -> (Text, Int) {
   watched = signed_in(watcher).send(Server.home.overview()).watched else panic("they watch nobody")
-  letters = watched.recent.weeks.map(week => {
-    entry = week.entry else return if week.is_away { "a" } else { "-" }
-    match entry.outcome {
-      some(:kept) => "k"
-      some(:missed) => "m"
-      none => "o"
-    }
-  })
-
-  (letters.join(""), watched.recent.streak)
+  (
+    watched.recent.weeks.map(week => Text(letter_for(sign_of(week)))).join(""),
+    watched.recent.streak,
+  )
 }
 
 test "a watcher is sent the last six weeks that are over, and the whole streak" {
