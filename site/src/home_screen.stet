@@ -10,6 +10,7 @@ import ./shell { Shell }
 import ./taking_breaks { BreakOffer, OnBreak }
 import ./watching { MarkReminder, WatchedPromises }
 import ./week_names { date_range }
+import ./week_strip { WatchedWeeks }
 
 view HomeScreen() at "/" in Shell {
   live me = await Server.account.me()
@@ -50,6 +51,7 @@ view ThisWeek(own_name: Str, overview: Overview) {
         <GoalLine goal={watched.goal}/>
         // The key keeps a half-written note from being sent to the next person.
         <WatchedPromises key={watched.id} watched={watched}/>
+        <WatchedWeeks name={watched.name} recent={watched.recent}/>
       } else {
         <h2>"Nobody to look after yet"</h2>
         <p class="empty">

@@ -8,6 +8,11 @@ li { display: grid; justify-items: center; gap: 0.25rem; margin: 0 }
 .away { border-color: transparent; color: var(--muted-foreground); background: var(--muted) }
 .blank { color: var(--border) }
 
+.recent { gap: 0.75rem }
+.recent h3 { margin: 0; margin-inline-end: auto }
+.figure { font-weight: 500; white-space: nowrap }
+.recent ol { grid-template-columns: repeat(6, minmax(0, 1fr)); margin: 0; text-align: center }
+
 @media (max-width: 48rem) {
   ol { grid-template-columns: repeat(6, 1fr) }
 }

@@ -3,21 +3,23 @@ import icons { Icon }
 import locale
 import time { Date }
 import ../../src/journal { Journal }
+import ../../src/recent_weeks { RecentWeeks }
+import ../../src/record { Entry }
 
 const most_weeks_shown = 12
 
-table Bead | label: Str {
-  kept     | "kept"
-  missed   | "missed"
-  open     | "not marked yet"
-  away     | "away"
-  blank    | "no promise"
+// To a watcher, a blank week may have had a promise that someone else marked.
+table Bead | own_label: Str | watcher_label: Str {
+  kept     | "kept" | "kept"
+  missed   | "missed" | "missed"
+  open     | "not marked yet" | "waiting for a mark"
+  away     | "away" | "away"
+  blank    | "no promise" | "nothing to show"
 }
 
-fn bead_for(mine: Journal, monday: Date) -> Bead {
-  entry = mine.entries.first_where(it => it.monday == monday)
-    else return if mine.weeks_away.has(monday) { :away } else { :blank }
-  match entry.outcome {
+fn bead_for(entry: Entry?, is_away: Bool) -> Bead {
+  promised = entry else return if is_away { :away } else { :blank }
+  match promised.outcome {
     some(:kept) => :kept
     some(:missed) => :missed
     none => :open
@@ -31,19 +33,48 @@ pub view WeekStrip(mine: Journal) {
   <ol aria-label="Recent weeks">
     for place in 1..=weeks_shown {
       monday = mine.this_monday.plus_days(7 * (place - weeks_shown)) else continue
-      bead = bead_for(mine, monday)
-      <li>
-        <span class="bead {bead.name}" role="img" aria-label={bead.label} data-tip={bead.label}>
-          match bead {
-            :kept => <Icon name={icons.check}/>
-            :missed => <Icon name={icons.x}/>
-            :open => <Icon name={icons.ellipsis}/>
-            :away => <Icon name={icons.pause}/>
-            :blank => {}
-          }
-        </span>
-        <small class="muted">{locale.date(monday, :month_and_day)}</small>
-      </li>
+      entry = mine.entries.first_where(it => it.monday == monday)
+      bead = bead_for(entry, mine.weeks_away.has(monday))
+      <Week monday={monday} bead={bead} label={bead.own_label}/>
     }
   </ol>
+}
+
+pub view WatchedWeeks(name: Str, recent: RecentWeeks) {
+  beads = recent.weeks.map(week => bead_for(week.entry, week.is_away))
+  kept = beads.count(bead => bead is :kept)
+  marked = beads.count(bead => bead is :kept | :missed)
+
+  if not beads.is_empty() {
+    <div class="stack recent">
+      <div class="row">
+        <h3>"Recent weeks"</h3>
+        if marked > 0 { <span class="figure">"Kept {kept} of {marked}"</span> }
+        if recent.streak > 0 {
+          <span class="figure success">"Streak: {recent.streak.with_noun("week", "weeks")}"</span>
+        }
+      </div>
+      <ol aria-label="{name}'s recent weeks">
+        for i, week in recent.weeks key week.monday {
+          <Week monday={week.monday} bead={beads[i]} label={beads[i].watcher_label}/>
+        }
+      </ol>
+      <small class="muted">"Only the marks that you made yourself show or count here."</small>
+    </div>
+  }
+}
+
+view Week(monday: Date, bead: Bead, label: Str) {
+  <li>
+    <span class="bead {bead.name}" role="img" aria-label={label} data-tip={label}>
+      match bead {
+        :kept => <Icon name={icons.check}/>
+        :missed => <Icon name={icons.x}/>
+        :open => <Icon name={icons.ellipsis}/>
+        :away => <Icon name={icons.pause}/>
+        :blank => {}
+      }
+    </span>
+    <small class="muted">{locale.date(monday, :month_and_day)}</small>
+  </li>
 }
