@@ -1,7 +1,7 @@
 // Each test plays a scene twice, changing only a secret, and fails if any route then sends an
 // outsider something different. That catches a leak through a count or a refusal too.
 import calls { Edit, Seen }
-import server/scenarios { Reply, TestClient, anonymous }
+import server/scenarios { Reply, TestClient, anonymous, wait }
 import server/two_worlds
 import ./account { signed_in }
 import ./breaks
@@ -89,6 +89,27 @@ test "neither a new watcher nor an admin can tell how an earlier promise was mar
     )
 
     ann.send(Server.circle.leave())
+    try_guess(cy, "Bo")
+  })
+}
+
+// Cy sees the clocks, so Ann checks in again after the secret, in both worlds.
+test "a new watcher's recent weeks and streak don't show that someone else marked a promise" {
+  set_time_limit(5m)
+  two_worlds.run(play, worlds => {
+    demonstrate_writes()
+    (ann, bo, cy) = trio()
+    bo.send(Server.promising.make(monday(1), "Swim"))
+    later = watched_promise(ann)
+    _ = worlds.secretly(owner: bo, outsiders: [copy cy], () => {
+      bo.send(Server.promising.make(monday(0), "Run twice"))
+      ann.post_call(Server.check_ins.mark(watched_promise(ann), :kept, none))
+    })
+
+    ann.send(Server.check_ins.write_note(later, "Hi"))
+    ann.send(Server.circle.leave())
+    wait(24h * 14)
+    cy.send(Server.check_ins.mark(later, :kept, none))
     try_guess(cy, "Bo")
   })
 }
