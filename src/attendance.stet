@@ -26,13 +26,9 @@ pub fn weeks_away(db: State, member: Str, now: Moment) -> List<Date> {
 
 fn weeks_mostly_within(spans: [Span], now: Moment, zone: Str) -> List<Date> {
   first = spans.first() else return []
-  var mondays = List<Date>(), week = weeks.containing(first.starts, zone)
-  while week.ends <= now {
-    if time_within(spans, week) * 2 > week.ends - week.starts { mondays.push(week.monday) }
-    week = weeks.containing(week.ends, zone)
-  }
-
-  mondays
+  weeks.over_since(first.starts, now, zone)
+    .filter(week => time_within(spans, week) * 2 > week.ends - week.starts)
+    .map(week => week.monday)
 }
 
 // Spans overlap if the server's time was set back, and that time counts only once.
