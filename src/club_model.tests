@@ -238,7 +238,9 @@ pub type Sign = kept | missed | waiting | away | blank
 pub fn Club.recent_weeks(self, reader: Int, author: Int) -> List<(Int, Sign)> {
   var row = List<(Int, Sign)>()
   for week in this_week() - 6..this_week() {
-    if week >= (@first_weeks.get(author) else never) { row.push((week, @sign(reader, author, week))) }
+    if week >= (@first_weeks.get(author) else never) {
+      row.push((week, @sign(reader, author, week)))
+    }
   }
 
   row
@@ -262,7 +264,9 @@ pub fn Club.streak(self, reader: Int, author: Int) -> Int {
 fn Club.sign(self, reader: Int, author: Int, week: Int) -> Sign {
   if @pledges.get(Slot { author, week }) is some(pledge) {
     verdict = pledge.mark else return :waiting
-    if verdict.watcher == reader { return if verdict.outcome is :kept { :kept } else { :missed } }
+    if verdict.watcher == reader {
+      return if verdict.outcome is :kept { :kept } else { :missed }
+    }
   }
 
   // Someone who has a watcher is present, so all of their breaks have ended.

@@ -23,6 +23,12 @@ pub data Overview {
 }
 
 export query overview(user: User, db: State, now: Now) -> Overview {
+  // The recent weeks are about whoever the user looks after now, and otherwise there are none.
+  claim if succeeds { result.watched?.id == db.ring.watched_by(user.id) }
+  claim if succeeds and result.watched is some(watched) {
+    identical(watched.recent, recent_weeks.of(db, user, watched.id, now))
+  }
+
   coming = weeks.this_and_next(now, db.time_zone)
   is_away = db.ring.break_of(user.id) is not none
   Overview {

@@ -19,6 +19,26 @@ const most_weeks_shown = 6
 // The author's own journal would give away other watchers' marks, if only through its streak. So
 // this sums up just the promises that the user may read.
 pub fn of(db: State, user: User, author: Str, now: Moment) -> RecentWeeks {
+  spec this_day = weeks.containing(now, db.time_zone).monday.day_number()
+  claim result.weeks.size <= 6
+  claim every i in 0..result.weeks.size {
+    result.weeks[i].monday.day_number() == this_day - 7 * (result.weeks.size - i)
+  }
+
+  claim every week in result.weeks {
+    visible = access.visible_promise(db, user.id, (author, week.monday))
+    if db.is_valid() {
+      (week.entry is none) == (visible is none) and week.entry?.outcome == visible?.mark?.outcome
+    }
+  }
+
+  // Whoever becomes your watcher, the row doesn't tell them how someone else marked you.
+  claim every week in result.weeks {
+    if db.is_valid() and user.id != author and week.entry?.outcome is not none {
+      db.promise_at((author, week.monday))?.mark?.watcher == user.id
+    }
+  }
+
   this_monday = weeks.containing(now, db.time_zone).monday
   entries = access.promises_of(db, user, author)
     .map(saved => Entry { monday: saved.week.monday, outcome: saved.mark?.outcome })

@@ -9,12 +9,12 @@ import ../../src/record { Entry }
 const most_weeks_shown = 12
 
 // To a watcher, a blank week may have had a promise that someone else marked.
-table Bead | own_label: Str | watcher_label: Str {
-  kept     | "kept" | "kept"
-  missed   | "missed" | "missed"
+table Bead | own_label: Str   | watcher_label: Str {
+  kept     | "kept"           | "kept"
+  missed   | "missed"         | "missed"
   open     | "not marked yet" | "waiting for a mark"
-  away     | "away" | "away"
-  blank    | "no promise" | "nothing to show"
+  away     | "away"           | "away"
+  blank    | "no promise"     | "nothing to show"
 }
 
 fn bead_for(entry: Entry?, is_away: Bool) -> Bead {
