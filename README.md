@@ -1,6 +1,6 @@
 # The Check-In Ring
 
-An accountability club arranged in a circle. Each member makes one promise a week, and their watcher reads it, cheers them on, and marks it kept or missed. Newcomers join at the link that has gone longest without a check-in, and the ring closes up when someone leaves. A member can take a break until one of the next eight Mondays, and keep their place. Members also get a private journal with streaks, and an email on Mondays. NOTES.md has the rules.
+An accountability club arranged in a circle. Each member makes one promise a week, and their watcher reads it, cheers them on, and marks it kept or missed. Newcomers join at the link that has gone longest without a check-in, and the ring closes up when someone leaves. A member can take a break until one of the next eight Mondays, and keep their place. A watcher sees a row of that person's recent weeks, with a count and a streak, in which only their own marks show. Members also get a private journal with streaks, and an email on Mondays. NOTES.md has the rules.
 
 ## Starting it
     ADMIN_EMAIL=you@example.com ADMIN_PASSWORD=choose-a-long-one stet run --watch
@@ -30,6 +30,10 @@ These are proved for every mutation and job, including any that's added later, a
 
 That last proof covers only the exports that src/privacy.stet lists. Today it leaves out `waiting.list`, `account.is_admin`, joining, signing in, passwords and everything in src/people.stet. The compiler keeps all of those, the emails and any new export from looking inside a promise or a goal, but not from finding out whether there is one. The proof says nothing of panics or how long a reply takes. The links' clocks aren't secret, so members and organizers can tell when someone was checked in on, and therefore that they had a promise.
 
+### About recent weeks
+- The first screen is sent the recent weeks and the streak of the person whom you look after now, and none if that's nobody. It gets them from a query, which the compiler keeps from changing anything, so looking is no check-in.
+- The row has at most six weeks, oldest first and with no gaps, and ends with last week. A week has a promise in it just when there's one that you may read, and then has that promise's mark. So every mark in it is your own. The proof about replies, above, covers the streak too. How far back the row goes, which weeks are away, the count and the streak's length are only tested.
+
 ### About valid requests
 - A valid request to ask for a place, admit, leave, remove, start a break, change its date, come back or set a goal is carried out. So is one to make, reword, withdraw, report on, write a note on or mark a promise, and what's saved is what was sent. A report, a note, a mark or a withdrawal is refused unless its sender saw the promise's present words. That's proved of each mutation, and not of the sign-in and the route that lead to it.
 
@@ -43,7 +47,7 @@ Organizers are trusted, and need no second organizer's agreement. One can become
 
 ## What's only tested
 - That the routes which the proof leaves out don't show whether there is a promise. Scenes try the app's routes as a bystander, an admin, a visitor, a new watcher, a watcher who was replaced, has left, was removed or is away, and the last watcher of an author who has left, was removed or is away.
-- Which of the promises that you may read are on the first screen and in the journal, and that each card shows what was saved. Drawn histories of up to ten weeks, with five people, their breaks and some restarts, compare what's accepted, and what the screens are sent, with a plain model.
+- Which of the promises that you may read are on the first screen and in the journal, and that each card shows what was saved. Drawn histories of up to ten weeks, with five people, their breaks and some restarts, compare what's accepted, and what the screens are sent, including a watcher's recent weeks and streak, with a plain model.
 - That people come back within the hour. The hourly job's step is proved to end just the breaks that are due, but not to run on time.
 - Neighbors who leave, go away or come back at once, other races, old screens, lost replies, crashes and restarts. Each simulated race runs in under ten orders.
 - Which week a moment falls in, in every zone that can be chosen. Streaks, the record of past breaks, which weeks count as away, emails, accounts, and everything that the page shows.
