@@ -30,6 +30,10 @@ export mutation make(user: User, edit db: State, now: Now, monday: Date, words: 
   }
 
   db.promises.insert(key, Private(user.id, Promise { week, words }))
+
+  // These steps keep the search short.
+  prove identical(open_week, some(week))
+  prove db.has_just_saved(old db, key, Promise { week, words })
 }
 
 fn week_to_promise_for(monday: Date, now: Moment, zone: Str) -> Week? {
