@@ -1,7 +1,7 @@
 # Notes
 
 ## Open questions
-- **May a watcher see the marks that someone else made?** Today they may not. The ticket on recent weeks asks for the last six weeks and the current streak, but a watcher reads only those old promises that they marked themselves, and that rule outranks it. So a week that someone else marked looks like one with no promise, and the count and the streak treat it as one. After a change of watcher, even for one week's break, the streak can therefore differ from the journal's. It's usually shorter, and is longer if the hidden mark is a miss in this week or in a week away. The alternative is to loosen the rule, so that a watcher sees every mark but not its promise's words or notes.
+- **May a watcher see the marks that someone else made?** Today they may not. The ticket on recent weeks asks for the last six weeks and the current streak, but a watcher reads only those old promises that they marked themselves, and that rule outranks it. So a week that someone else marked looks like one with no promise, and the count and the streak treat it as one. After a change of watcher, even for one week's break, the streak can therefore differ from the journal's. It's usually shorter, but can be longer if the hidden mark is a miss in this week or in a week away. The alternative is to loosen the rule, so that a watcher sees every mark but not its promise's words or notes.
 
 ## Rules that always hold
 ### Who may do what
