@@ -12,35 +12,53 @@ To check a change, run `stet prove --thorough` and `stet test --thorough --scrip
 Start reading at src/ring.stet and src/promise.stet, then src/state.stet for the rules and src/access.stet for who sees what. src/privacy.stet has the proofs about leaks. The page starts in site/src/app.stet.
 
 ## What's proved
-### About saved data
-These are proved for every mutation and job, including any that's added later, and are checked again at each save.
-- With two or more members present, each watches the next one who is present, is watched by one, and can be reached from any other. Nobody watches themselves, and someone who is away has no link.
-- A newcomer goes into the link whose clock is oldest, or in a tie the first of them, directly before the person they'll watch. If nobody is present, they're listed first. Everyone else keeps their order, so a leaver's watcher inherits the person whom they watched, and a returner gets their own place back.
-- Only you start your break or choose its date. It starts at that moment, and the date is one of the next eight Mondays. Nobody else can bring you back before that Monday has begun in the club's zone.
-- A link's clock restarts when an admission makes that link, or when its watcher writes a note on that person's promise or marks it. It restarts at that moment. When someone's watcher leaves or goes away, their clock goes back to their last check-in, or to their own admission, so a newcomer who passes through can't hide how long they've waited. A returner's clock counts from there too, and from then on leaves out the time that they were away. Nothing else moves a clock.
+A member is *present* unless they're on a break. A *check-in* is a watcher's note or mark. Each link has a *clock*, which shows how long it has gone without one.
+
+### About the ring and the promises
+These hold for every change that the server saves, including any kind that's added later.
+- With two or more members present, they form exactly one ring, in which each watches the next. Nobody watches themselves, and someone who is away has no link.
+- A newcomer goes into the link whose clock has run longest, or the first of them in a tie. They're listed just before the person they'll watch, or first if nobody is present.
+- Members never change order. So a leaver's watcher inherits the person whom the leaver watched, and someone who comes back from a break gets their own place.
 - Only an organizer admits someone, and only if they asked. Only you or an organizer can remove you.
-- Only a member who is present makes a promise, never for a week that's over, and nobody has two for one week.
-- Only its author writes a promise, and it can't be reworded or withdrawn once a watcher has checked in or its week is over. Only the current watcher marks it, and never early. A marked promise never changes. Nobody can forge or edit a note, or add more than 50 to a promise.
-- Only you set your goal, or turn your emails on or off. Only you or an organizer can set your name, and only an organizer the time zone.
+- Only you start your break or choose its date. It starts at once, and the date is one of the next eight Mondays. Nobody else can bring you back before that Monday.
+- A link's clock restarts at each check-in, and both of a newcomer's links start at their admission.
+- When your watcher leaves or goes away, your link's clock counts from the last check-in on you, or else from your admission. So a newcomer who passes through can't hide how long you've waited. It counts from there when you come back from a break too, leaving out your time away. Nothing else moves a clock.
+- Only a member who is present makes a promise, and never for a week that's over. Nobody has two for one week.
+- Only its author writes a promise. They can't reword or withdraw it once a watcher has checked in or its week is over.
+- Only the current watcher marks a promise. They can mark it kept as soon as its week begins. They can't mark it missed until the week is over, unless its author has said that they missed it. A marked promise never changes.
+- Nobody can forge or edit a note, and each person can add at most 50 to a promise.
+- Only you set your goal or change your email setting. Only you or an organizer can set your name, and only an organizer the time zone.
 
 ### About who can read what
-- A query or a mutation can look inside a saved promise or goal through just one function, which opens it for the author and the current watcher, and for nobody else.
-- Looking up someone's promises gives their author all of them, and their watcher the open ones and those that this watcher marked. Anyone else gets none. So a new watcher doesn't get what someone else marked, someone who has left or is away reads nobody else's, and nobody reads theirs.
-- No reply or refusal depends on a promise or a goal that its caller may not read, or on whether there is one. A mutation changes no promise but the one that it names, and copies none to another table.
+These hold for the calls that src/privacy.stet lists, which include every one that reads a promise or a goal today.
+- Only its author and their current watcher can read a promise or a goal. So someone who has left or is away reads nobody else's, and nobody else reads theirs.
+- Authors can read all of their own promises. A watcher can read the open ones and those that they marked themselves, but not what someone else marked.
+- No reply or refusal gives away a promise or a goal that you may not read, or even whether there is one. The exception is the clocks: members and organizers can tell when someone was checked in on, and so that they had a promise.
+- A call changes no promise but the one that it names, and copies none into the club's other records.
 
-That last proof covers only the exports that src/privacy.stet lists. Today it leaves out `waiting.list`, `account.is_admin`, joining, signing in, passwords and everything in src/people.stet. The compiler keeps all of those, the emails and any new export from looking inside a promise or a goal, but not from finding out whether there is one. The proof says nothing of panics or how long a reply takes. The links' clocks aren't secret, so members and organizers can tell when someone was checked in on, and therefore that they had a promise.
+The list leaves out the emails, the waiting list, joining, signing in, passwords, `account.is_admin` and everything in src/people.stet. None of those reads a promise, but it isn't proved that they hide whether there is one. A call that's added later isn't covered until it's listed, and could leak a promise while every proof still passes.
 
 ### About recent weeks
-- The first screen is sent the recent weeks and the streak of the person whom you look after now, and none if that's nobody. It gets them from a query, which the compiler keeps from changing anything, so looking is no check-in.
-- The row has at most six weeks, oldest first and with no gaps, and ends with last week. A week has a promise in it just when there's one that you may read, and then has that promise's mark. So every mark in it is your own. The proof about replies, above, covers the streak too. How far back the row goes, which weeks are away, the count and the streak's length are only tested.
+- Your first screen is sent the recent weeks and the streak of the person you look after now, and none if that's nobody. Looking at them changes nothing, so it's no check-in.
+- The row has at most six weeks, oldest first and with no gaps, and ends with last week.
+- A week shows a promise, with its mark, exactly when there's one that you may read. So every mark in the row is your own.
+- The streak gives away nobody else's marks either. It can therefore be shorter or longer than the one in that person's journal.
+
+How far back the row goes, which weeks are away, the count and the streak's length are only tested.
 
 ### About valid requests
-- A valid request to ask for a place, admit, leave, remove, start a break, change its date, come back or set a goal is carried out. So is one to make, reword, withdraw, report on, write a note on or mark a promise, and what's saved is what was sent. A report, a note, a mark or a withdrawal is refused unless its sender saw the promise's present words. That's proved of each mutation, and not of the sign-in and the route that lead to it.
+- A valid request to ask for a place, admit, leave, remove, start a break, change its date, come back or set a goal is carried out.
+- So is one to make, reword, withdraw, report on, write a note on or mark a promise. For these, what's saved is what was sent.
+- A report, a note, a mark or a withdrawal is refused if the promise's words aren't the ones that its sender saw.
 
 ### Where all of these stop
-The proofs trust Stet's store, including that it saves changes one at a time. They take as given who is signed in, their role, the server's time, and when each week starts and ends. They don't cover the page, or a call that panics.
+The proofs trust Stet's store, including that it saves changes one at a time. They take as given who is signed in, their role, the server's time, and when each week starts and ends. They don't cover the page, how a request reaches the code that handles it, how long a reply takes, or a call that panics.
 
-Organizers are trusted, and need no second organizer's agreement. One can become the watcher of anyone who is present, and so read their open promises and goal, by removing the people in between, by admitting themselves again and again and writing a note each time, or by admitting spare accounts of their own. Once the spare accounts have left, only the neighbors' emails and the server's log show it. By changing the time zone, they can also move the end of a break by about a day.
+Whoever runs the server is trusted. Promises and goals are saved as plain text, so anyone who can read the data folder can read them, and a withdrawn promise can stay in its files.
+
+Organizers are trusted too, and need no second organizer's agreement.
+- One can become the watcher of anyone who is present, and so read their open promises and goal. They can do it by removing the people in between, by admitting themselves again and again and writing a note each time, or by admitting spare accounts of their own. Once the spare accounts have left, only the neighbors' emails and the server's log show it.
+- By changing the time zone, one can move the turn of the week by about a day. That can end a break early or late, or let people promise for a week that had just ended.
 
 ## What's only checked at run time
 - When the server starts on data that another release saved, it checks that each promise is saved under its own author and week, and otherwise won't start. The proofs about reading and about valid requests rest on that. No other rule is checked against older changes.
