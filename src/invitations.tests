@@ -1,4 +1,6 @@
 // What becomes of the invitations that are waiting when an admin is disabled or demoted.
+import random
+import tasks
 import test_tabs { BrowserTab, css }
 import server/scenarios { TestClient, anonymous, checkpoint, wait }
 import ./account { mailed_code, signed_in }
@@ -18,9 +20,10 @@ fn invite(sender: TestClient, name: Str, role: Role) -> Text {
 }
 
 fn link_works(code: Str) -> Bool {
-  status = anonymous().post_call(Server.reset.set_password(code, "a-password")).status()
-  expect status is 200 | 403
-  status == 200
+  reply = anonymous().post_call(Server.reset.set_password(code, "a-password"))
+  if reply.status() == 200 { return true }
+  expect reply.text_at("message") == "This link has been used or has expired."
+  false
 }
 
 fn manage(office: BrowserTab, name: Str, choice: Str) {
@@ -63,5 +66,102 @@ test "changing someone who is only invited, or who isn't an admin, withdraws not
     admin.send(Server.people.set_disabled(id_of(admin, "Cy"), true))
     expect office.count(css(".withdrawn")) == 0
     expect link_works(flo) and link_works(hal)
+  })
+}
+
+// ## Drawn histories
+
+// `code` is there until they've accepted. Disabling them ends their link for good.
+data Account { role: Role, code: Text?, is_disabled: Bool = false, was_ever_disabled: Bool = false }
+
+fn Account.is_admin(self) -> Bool { @role is :admin and @code is none }
+
+type Move = accept | give(Role) | disable | enable
+
+const guests: List<Text> = ["Eve", "Flo", "Gil", "Hal", "Ida", "Jo"]
+
+const moves: List<Move> = [
+  Move.accept,
+  :accept,
+  :give(:member),
+  :give(:organizer),
+  :give(:admin),
+  :disable,
+  :enable,
+]
+
+test "an invitation lasts until it's used, unless it gives a role and an admin falls" (seed: u64) {
+  set_time_limit(2m)
+  play(() => {
+    admin = signed_in("admin")
+    var accounts = Map<Text, Account>(), rng = random.new(seed)
+    for _ in 0..60 {
+      name = guests[rng.below(guests.size)]
+      others = accounts.keys().filter(other => other != name and is_acting_admin(accounts, other))
+      actor = signed_in(if rng.below(2) == 0 { others.last() else "admin" } else { "admin" })
+      if accounts.has(name) {
+        make_move(actor, name, moves[rng.below(moves.size)], edit accounts)
+      } else {
+        role = [Role.member, :organizer, :admin, :admin][rng.below(4)]
+        accounts[name] = Account { role, code: invite(actor, name, role) }
+      }
+
+      expect admin.send(Server.people.list())[1..]
+          .map(it => (it.name, it.role, it.is_invited, it.is_disabled))
+        == accounts.map((who, it) => (copy who, it.role, it.code is not none, it.is_disabled))
+    }
+  })
+}
+
+fn is_acting_admin(accounts: Map<Text, Account>, name: Str) -> Bool {
+  accounts.get(name) is some(found) and found.is_admin() and not found.is_disabled
+}
+
+fn make_move(actor: TestClient, name: Str, move: Move, edit accounts: Map<Text, Account>) {
+  (id, was) = (id_of(actor, name), copy (accounts.get(name) else never))
+  var is_now = copy was
+  match move {
+    :accept => {
+      code = was.code else return
+      expect link_works(code) == not was.was_ever_disabled
+      if not was.was_ever_disabled { is_now.code = none }
+    }
+    :give(role) => {
+      _ = actor.send(Server.people.set_role(id, role))
+      is_now.role = role
+    }
+    :disable | :enable => {
+      is_now.is_disabled = move is :disable
+      _ = actor.send(Server.people.set_disabled(id, is_now.is_disabled))
+      if is_now.is_disabled { is_now.was_ever_disabled = true }
+    }
+  }
+
+  has_fallen = not is_now.is_admin() or (is_now.is_disabled and not was.is_disabled)
+  accounts[name] = is_now
+  if was.is_admin() and has_fallen {
+    for _, other in accounts {
+      if other.role is not :member and other.code is some(code) { expect not link_works(code) }
+    }
+
+    accounts.retain((_, other) => other.role is :member or other.code is none)
+  }
+}
+
+test "an admin who acts just as she's disabled leaves no invitation behind" {
+  play(() => {
+    (admin, (eve, eve_id)) = (signed_in("admin"), invited("eve", :admin))
+    spare = invite(eve, "Spare", :admin)
+    simulate(only: [], () => {
+      replies = tasks.map_index(3, i => match i {
+        0 => admin.post_call(Server.people.set_disabled(eve_id, true))
+        1 => anonymous().post_call(Server.reset.set_password(spare, "a-password"))
+        else => eve.post_call(Server.people.invite("Twin", "twin@example.com", :admin))
+      })
+
+      everyone = admin.send(Server.people.list())
+      expect replies[0].status() == 200 and not everyone.any(person => person.is_invited)
+      expect everyone.any(person => person.name == "Spare") == (replies[1].status() == 200)
+    })
   })
 }
