@@ -11,6 +11,7 @@
 - **A member who is away** still sees the ring, uses their own open promises as before, and can leave. They can't make a promise or ask for a place. Every other member is *present*.
 - **An organizer** sees the ring and who is waiting, admits or declines them, removes members, and sets the club's time zone. They needn't be in the ring. They're trusted not to make themselves someone's watcher, and need no second organizer's agreement.
 - **An admin** is an organizer who also gives out roles.
+- Once an admin is disabled or demoted, no invitation that was waiting then can make anyone an organizer or admin. Those for either role are withdrawn in the same change, whoever sent them. Those for members stay, though a remaining admin can still give that account a role.
 
 ### The ring
 - With two or more members present, they form exactly one ring: each watches one person, is watched by one, and can be reached from any other by following the links.
@@ -57,6 +58,7 @@
 - You can promise for this week or the next. An unmarked promise stays open, and doesn't stop you from making another.
 - If links have been quiet equally long, a newcomer goes into the one that the ring's screen lists first.
 - Disabling an account takes that person out of the ring, or off the waiting list.
+- Changing an account that's only invited withdraws no invitation, and nor does disabling an admin who is already disabled. Demoting a disabled admin does. People lists the withdrawn invitations, for the admin who made the change, until they leave that screen.
 - Someone who has left, or was removed or declined, can ask again.
 - A leaver's open promise stays open, and only they can read it. If they're admitted again, their new watcher gets it.
 - Two members may have the same name, and only organizers see their addresses.

@@ -7,6 +7,8 @@ An accountability club arranged in a circle. Each member makes one promise a wee
 
 That needs Node 22.15 or later. Open http://127.0.0.1:8081, sign in as the admin, and set the club's time zone under Organize. Others create an account and ask for a place, and you admit them there. Mail, such as the code to join, is printed in the terminal. With no settings the server still starts, but has no organizer. Admins appoint organizers under People, and can demote or disable each other.
 
+Demoting or disabling an admin withdraws every unaccepted invitation for an organizer or admin, and People says which went. **Accounts that have already accepted stay,** with their roles, even if that admin invited or promoted them. So look through People for any organizer or admin that you don't know. If an earlier release demoted or disabled an admin, look for such invitations too, since it withdrew none.
+
 To check a change, run `stet prove --thorough` and `stet test --thorough --scripts`, which needs Python 3 and Chromium. Run `stet accept` after changing a saved type.
 
 Start reading at src/ring.stet and src/promise.stet, then src/state.stet for the rules and src/access.stet for who sees what. src/privacy.stet has the proofs about leaks. The page starts in site/src/app.stet.
@@ -68,6 +70,7 @@ Organizers are trusted too, and need no second organizer's agreement.
 - Which of the promises that you may read are on the first screen and in the journal, and that each card shows what was saved. Drawn histories of up to ten weeks, with five people, their breaks and some restarts, compare what's accepted, and what the screens are sent, including a watcher's recent weeks and streak, with a plain model.
 - That people come back within the hour. The hourly job's step is proved to end just the breaks that are due, but not to run on time.
 - Neighbors who leave, go away or come back at once, other races, old screens, lost replies, crashes and restarts. Each simulated race runs in under ten orders.
+- That demoting or disabling an admin withdraws the right invitations, and ends their links. Drawn histories of changes to accounts are compared with a plain model. The compiler checks only that no other code disables an account or sets a role.
 - Which week a moment falls in, in every zone that can be chosen. Streaks, the record of past breaks, which weeks count as away, emails, accounts, and everything that the page shows.
 - Size. The largest ring that's tested has 200 members. Checking a change takes time that grows with the square of the ring's size, so it's meant for hundreds of people, and not many thousands.
 

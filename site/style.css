@@ -23,6 +23,7 @@ td.person, .list small { white-space: normal; overflow-wrap: anywhere }
 .doorstep { width: 100%; max-width: 34rem; margin-inline: auto; padding: 2rem }
 .halves { --column-width: 24rem; --gap: 2rem; align-items: start }
 .new-promise textarea { min-height: 5.5rem; font: 1.25rem/1.35 var(--font-heading) }
+.withdrawn { flex-direction: column }
 .legend { display: grid; gap: 0.5rem; font-size: 0.85rem; text-align: center }
 .legend .row { justify-content: center }
 

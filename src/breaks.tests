@@ -154,7 +154,7 @@ pub fn lose_place(name: Str, how: Exit) {
   match how {
     :leaves => signed_in(name).send(Server.circle.leave())
     :is_removed => admin.send(Server.circle.remove(id_of(admin, name)))
-    :is_disabled => admin.send(Server.people.set_disabled(id_of(admin, name), true))
+    :is_disabled => _ = admin.send(Server.people.set_disabled(id_of(admin, name), true))
   }
 }
 

@@ -77,7 +77,7 @@ test "an organizer can remove a member, and a member can't" {
 test "a disabled account leaves the ring, or the waiting list" {
   play(() => {
     (_, di, admin) = (trio(), asking("Di"), signed_in("admin"))
-    for id in [id_of(admin, "Bo"), di.id] { admin.send(Server.people.set_disabled(id, true)) }
+    for id in [id_of(admin, "Bo"), di.id] { _ = admin.send(Server.people.set_disabled(id, true)) }
     expect links() == "Ann>Cy Cy>Ann"
     expect admin.send(Server.waiting.list()).is_empty()
   })

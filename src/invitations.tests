@@ -63,9 +63,31 @@ test "changing someone who is only invited, or who isn't an admin, withdraws not
     (flo, hal) = (invite(admin, "Flo", :admin), invite(admin, "Hal", :admin))
     office = admin.open_tab("/people")
     manage(office, "flo", "Make organizer")
-    admin.send(Server.people.set_disabled(id_of(admin, "Cy"), true))
+    _ = admin.send(Server.people.set_disabled(id_of(admin, "Cy"), true))
     expect office.count(css(".withdrawn")) == 0
     expect link_works(flo) and link_works(hal)
+  })
+}
+
+test "the page lists what each change withdrew, even if its reply is lost, and no new link is sent" {
+  play(() => {
+    (admin, _, _) = (signed_in("admin"), invited("eve", :admin), invited("ida", :admin))
+    _ = invite(admin, "Spare", :admin)
+    office = admin.open_tab("/people")
+    office.set_network(:lost_reply(1))
+    manage(office, "eve", "Disable")
+    wait(10s)
+    _ = invite(admin, "Flo", :organizer)
+    manage(office, "ida", "Make member")
+    wait(1s)
+    manage(office, "eve", "Make member")
+    expect withdrawn(office)
+      == ["Spare (spare@example.com), as admin", "Flo (flo@example.com), as organizer"]
+
+    since = checkpoint()
+    anonymous().send(Server.reset.send_link("spare@example.com"))
+    wait(1h)
+    expect since.outgoing_calls("MAIL spare@example.com").is_empty()
   })
 }
 

@@ -107,7 +107,7 @@ test "a break counts while it lasts, and stops counting when its member loses th
     wait(24h * 14)
     admin = signed_in("admin")
     if how is :is_disabled {
-      admin.send(Server.people.set_disabled(id_of(admin, "Bo"), false))
+      _ = admin.send(Server.people.set_disabled(id_of(admin, "Bo"), false))
     }
 
     expect signed_in("Bo").open_tab("/journal").texts(css(".bead.away + small")) == ["Mar 1"]

@@ -10,6 +10,7 @@ import server/compression
 import server/config
 import server/earlier_pages
 import server/http
+import server/members
 import server/private_rows
 import server/saved_state
 import ./access
@@ -42,6 +43,16 @@ claim never uses access.unlock except [
   promising.report,
   promising.reword,
   promising.withdraw,
+]
+
+// Disabling or demoting an admin has to withdraw invitations too, so no other code may do either.
+// The last two that are listed set the role only of someone who is invited.
+claim never uses members.disable except [people.set_disabled]
+
+claim never uses members.set_role except [
+  people.set_role,
+  people.withdraw_staff_invitations,
+  people.Invitation.save,
 ]
 
 fn main() {

@@ -74,9 +74,20 @@ export mutation withdraw(staff: Staff, edit db: State, edit tx: Tx, id: Text) {
   db.names.remove(id)
 }
 
-export mutation set_role(staff: Staff, edit _db: State, edit tx: Tx, id: Text, role: Role) {
+// An invitation that went because an admin was demoted or disabled.
+pub data Withdrawn { key id: Text, name: Text, email: Text, role: Role }
+
+export mutation set_role(
+  staff: Staff,
+  edit db: State,
+  edit tx: Tx,
+  id: Text,
+  role: Role,
+) -> List<Withdrawn> {
   roles.check_at_least(staff.role, :admin)
+  demotes_admin = role is not :admin and is_accepted_admin(tx, id)
   members.set_role(edit tx, id, role.rank(), members.as_staff(staff), database)
+  if demotes_admin { withdraw_staff_invitations(staff, edit db, edit tx) } else { [] }
 }
 
 // They're signed out and can't sign in. They also lose their seat, since they couldn't look after
@@ -87,12 +98,39 @@ export mutation set_disabled(
   edit tx: Tx,
   id: Text,
   is_disabled: Bool,
-) {
-  if is_disabled {
-    members.disable(edit tx, id, members.as_staff(staff), database)
-    db.ring.remove(id)
-    db.requests.remove(id)
-  } else {
+) -> List<Withdrawn> {
+  if not is_disabled {
     members.enable(edit tx, id, members.as_staff(staff), database)
+    return []
   }
+
+  disables_admin = is_accepted_admin(tx, id) and tx.members.get(id)?.disabled == false
+  members.disable(edit tx, id, members.as_staff(staff), database)
+  db.ring.remove(id)
+  db.requests.remove(id)
+  if disables_admin { withdraw_staff_invitations(staff, edit db, edit tx) } else { [] }
+}
+
+fn is_accepted_admin(tx: Tx, id: Str) -> Bool {
+  tx.members.get(id) is some(member) and not member.invited and member.role >= Role.admin.rank()
+}
+
+// It doesn't matter who sent them, since an admin can raise the role in anyone's invitation.
+fn withdraw_staff_invitations(staff: Staff, edit db: State, edit tx: Tx) -> List<Withdrawn> {
+  waiting = tx.members.list().items
+    .filter(member => member.invited and member.role >= Role.organizer.rank())
+    .map(member => Withdrawn {
+      id: member.id,
+      name: account.name_of(db, member.id),
+      email: member.name,
+      role: roles.with_rank(member.role),
+    })
+
+  for invitation in waiting {
+    // An admin can't remove an equal, but can demote one first.
+    members.set_role(edit tx, invitation.id, Role.member.rank(), members.as_staff(staff), database)
+    withdraw(staff, edit db, edit tx, invitation.id)
+  }
+
+  waiting
 }
