@@ -91,6 +91,13 @@ pub proof fn a_break_is_private(db: State, away: Text, other: Text, monday: Date
   claim if db.goals.row(other)?.owner == other { visible_goal(db, away, other) is none }
 }
 
+pub proof fn what_a_leaver_left_is_private(db: State, leaver: Text, other: Text, monday: Date) {
+  require not db.ring.has(leaver) and other != leaver
+
+  claim visible_promise(db, other, (leaver, monday)) is none
+  claim if db.goals.row(leaver)?.owner == leaver { visible_goal(db, other, leaver) is none }
+}
+
 pub proof fn no_open_promise_goes_unseen(db: State, key: PromiseKey, other: Text) {
   require db.ring.is_present(key.0) and db.ring.is_present(other) and other != key.0
 

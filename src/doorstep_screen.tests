@@ -1,11 +1,12 @@
 // The first screen of someone who is outside the ring, or waiting for a place.
 import calls { Edit }
 import test_tabs { BrowserTab, css, in_row }
-import server/scenarios
+import server/scenarios { TestClient, wait }
 import ./account { joined, signed_in }
+import ./breaks
 import ./check_ins
 import ./goals
-import ./helpers { links, monday, quartet, watched_promise }
+import ./helpers { links, monday, newest_promise, quartet, watched_promise }
 import ./main { play }
 import ./people { id_of }
 import ./promising
@@ -62,6 +63,77 @@ test "someone with no goal and no open promise sees only the way in" {
       expect tab.texts(css("main")) == tab.texts(css(".doorstep"))
       tab.click("Ask for a place")
       expect tab.texts(css("main")) == tab.texts(css(".doorstep"))
+    }
+  })
+}
+
+// ## Wherever someone stands
+
+type Exit = stays | takes_break | leaves | leaves_while_away | is_removed | is_disabled
+
+// What Bo has for a week.
+type Pledge = nothing | unread | read | marked
+
+fn pledge(author: TestClient, watcher: TestClient, week: Int, kind: Pledge) {
+  if kind is :nothing { return }
+  author.send(Server.promising.make(monday(week), "Week {week}"))
+  seen = newest_promise(author)
+  if kind is :read { watcher.send(Server.check_ins.write_note(seen, "Hi")) }
+  if kind is :marked { watcher.send(Server.check_ins.mark(seen, :kept, none)) }
+}
+
+fn go(bo: TestClient, admin: TestClient, exit: Exit) {
+  id = id_of(admin, "Bo")
+  if exit is :takes_break | :leaves_while_away { bo.send(Server.breaks.start(monday(4))) }
+  match exit {
+    :stays | :takes_break => {}
+    :leaves | :leaves_while_away => bo.send(Server.circle.leave())
+    :is_removed => admin.send(Server.circle.remove(id))
+    :is_disabled => for is_disabled in [true, false] {
+      _ = admin.send(Server.people.set_disabled(id, is_disabled))
+    }
+  }
+}
+
+test "whatever someone's next watcher will read is on their own first screen, for them to use" (
+  has_goal: Bool,
+  last_week: Pledge,
+  this_week: Pledge,
+  has_next_week: Bool,
+  is_waiting: Bool,
+) {
+  set_time_limit(2m)
+  exit = each(Exit.all)
+  play(() => {
+    ((ann, bo, _, _), admin) = (quartet(), signed_in("admin"))
+    if has_goal { _ = bo.send(Server.goals.set(Edit.of("", "Stay sober"))) }
+    pledge(bo, ann, 0, last_week)
+    wait(24h * 7)
+    pledge(bo, ann, 1, this_week)
+    pledge(bo, ann, 2, if has_next_week { :unread } else { :nothing })
+    go(bo, admin, exit)
+    (author, is_out) = (signed_in("Bo"), exit is not :stays | :takes_break)
+    if is_out and is_waiting { author.send(Server.waiting.ask("")) }
+
+    tab = author.open_tab("/")
+    is_open = [last_week is :unread | :read, this_week is :unread | :read, has_next_week]
+    may_change = [false, this_week is :unread, has_next_week]
+    for week in 0..3 {
+      card = "Week {week}"
+      if is_open[week] or is_out { expect tab.is_visible(card) == is_open[week] }
+      if not is_open[week] { continue }
+      for button in ["Reword", "Withdraw"] {
+        expect tab.is_visible(in_row(card, button)) == may_change[week]
+      }
+
+      expect tab.is_visible(in_row(card, "I did it")) == (week < 2)
+      expect tab.is_visible(in_row(card, "Send note"))
+    }
+
+    expect tab.is_visible("Stay sober") == has_goal and tab.is_visible("Change goal") == has_goal
+    expect tab.screen().contains(warning) == (is_out and (has_goal or is_open.has(true)))
+    if is_out {
+      expect not tab.is_visible("Make my promise") and not tab.is_visible("Plan next week")
     }
   })
 }

@@ -107,7 +107,7 @@ pub fn play_weeks(author: Str, history: Str, marked_by: Str = "Ann", from: Int =
   }
 }
 
-fn newest_promise(member: TestClient) -> Seen<Subject> {
+pub fn newest_promise(member: TestClient) -> Seen<Subject> {
   Seen.of(member.send(Server.home.overview()).promises.last()?.subject else never)
 }
 
