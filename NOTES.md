@@ -6,7 +6,7 @@
 ## Rules that always hold
 ### Who may do what
 - **A visitor** can create an account and sign in, and sees nothing of the club.
-- **Someone outside the ring** can ask for a place, take that back, and read their own old promises. They can't see who is in the ring.
+- **Someone outside the ring** can ask for a place, take that back, and read their own old promises. They use their goal and open promises just as on a break, and nobody else can read those. They can't see who is in the ring.
 - **A member of the ring** sees who watches whom, and how long each link has been quiet. They make promises, check in on the one person that they watch, and can take a break or leave at any time.
 - **A member who is away** still sees the ring, uses their own open promises as before, and can leave. They can't make a promise or ask for a place. Every other member is *present*.
 - **An organizer** sees the ring and who is waiting, admits or declines them, removes members, and sets the club's time zone. They needn't be in the ring. They're trusted not to make themselves someone's watcher, and need no second organizer's agreement.
@@ -60,7 +60,7 @@
 - Disabling an account takes that person out of the ring, or off the waiting list.
 - Changing an account that's only invited withdraws no invitation, and nor does disabling an admin who is already disabled. Demoting a disabled admin does. People lists the withdrawn invitations, for the admin who made the change, until they leave that screen.
 - Someone who has left, or was removed or declined, can ask again.
-- A leaver's open promise stays open, and only they can read it. If they're admitted again, their new watcher gets it.
+- A leaver's goal stays, and their open promises stay open. If they're admitted again, their new watcher gets them, as the dialog for leaving says. Until then they're on the leaver's first screen with the same warning, and marked promises are only in the journal.
 - Two members may have the same name, and only organizers see their addresses.
 - A break ends by itself within the first hour of its Monday, or within an hour of a stopped server's starting, and counts as a break until then. It ends at once if an organizer chooses a zone in which that Monday has begun.
 - From an old screen, a new date is refused if you're already back or the date has changed, and a new break is refused if you're already away.

@@ -20,7 +20,8 @@ td.person, .list small { white-space: normal; overflow-wrap: anywhere }
   td.person { min-width: 6.5rem; font-size: 0.85rem }
 }
 
-.doorstep { width: 100%; max-width: 34rem; margin-inline: auto; padding: 2rem }
+.doorstep, .left-behind { width: 100%; max-width: 34rem; margin-inline: auto }
+.doorstep { padding: 2rem }
 .halves { --column-width: 24rem; --gap: 2rem; align-items: start }
 .new-promise textarea { min-height: 5.5rem; font: 1.25rem/1.35 var(--font-heading) }
 .withdrawn { flex-direction: column }

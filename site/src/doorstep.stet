@@ -1,5 +1,8 @@
 // What someone sees until they're in the ring.
+import ../../src/home { Overview }
 import ../../src/waiting
+import ./goal_line { OwnGoal }
+import ./own_promises { OwnPromise }
 
 pub view AskForPlace() {
   <div class="card stack doorstep">
@@ -34,4 +37,20 @@ pub view Waiting(is_organizer: Bool) {
       <button on.click={await Server.waiting.take_back()}>"Take back my request"</button>
     </div>
   </div>
+}
+
+// What someone's next watcher would read, if there is anything.
+pub view LeftBehind(overview: Overview) {
+  open = overview.promises.filter(card => card.mark is none)
+
+  if not overview.goal.is_blank() or not open.is_empty() {
+    <div class="stack left-behind" id="mine">
+      <h2>"Your goal and promises"</h2>
+      <p class="muted">
+        "Only you can read these for now. If you're admitted, your next watcher will read your goal and open promises."
+      </p>
+      <OwnGoal goal={overview.goal}/>
+      for card in open key card.subject.monday { <OwnPromise card={card} is_present={false}/> }
+    </div>
+  }
 }

@@ -1,7 +1,7 @@
 // The first screen, which depends on whether the user is in the ring.
 import ../../src/account
 import ../../src/home { Overview }
-import ./doorstep { AskForPlace, Waiting }
+import ./doorstep { AskForPlace, LeftBehind, Waiting }
 import ./goal_line { GoalLine, OwnGoal }
 import ./neighbors { Neighbors }
 import ./own_promises { OwnPromise }
@@ -22,6 +22,7 @@ view HomeScreen() at "/" in Shell {
     :seated => <ThisWeek own_name={@me.name} overview={@overview}/>
     :away(back_on) => <OnBreak back_on={back_on} overview={@overview}/>
   }
+  if @me.standing is :outside | :waiting { <LeftBehind overview={@overview}/> }
 }
 
 view ThisWeek(own_name: Str, overview: Overview) {

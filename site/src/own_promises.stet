@@ -7,7 +7,7 @@ import ../../src/cards { Card, Subject }
 import ../../src/promising { Outcome }
 import ./promise_card { PromiseCard }
 
-pub view OwnPromise(card: Card, is_away: Bool = false) {
+pub view OwnPromise(card: Card, is_present: Bool = true) {
   live decision = calls.deciding_on(card.subject)
   var is_rewording = false
 
@@ -36,7 +36,7 @@ pub view OwnPromise(card: Card, is_away: Bool = false) {
             class="ghost icon"
             aria-label="Withdraw"
             data-tip="Withdraw"
-            on.click={await withdraw(@decision.seen, is_away)}
+            on.click={await withdraw(@decision.seen, is_present)}
           >
             <Icon name={icons.trash}/>
           </button>
@@ -82,11 +82,11 @@ view RewordForm(subject: Subject, on.close) {
   </form>
 }
 
-fn withdraw(seen: Seen<Subject>, is_away: Bool) {
-  afterward = if is_away {
-    "You can't make another until you're back."
-  } else {
+fn withdraw(seen: Seen<Subject>, is_present: Bool) {
+  afterward = if is_present {
     "You can then make another for the same week."
+  } else {
+    "You can't make another until you're back."
   }
 
   detail = "It will be deleted, with its notes. {afterward}"

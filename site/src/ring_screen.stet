@@ -121,7 +121,8 @@ fn leave(is_away: Bool) {
     "Your watcher will take over the person you look after, with any open promise."
   }
 
-  detail = "{effect} You keep your own promises. To come back, you'll need to be admitted again."
+  afterward = "To come back, you'll need to be admitted again, and your next watcher will read your goal and open promises."
+  detail = "{effect} You keep your own promises. {afterward}"
   if await dialog.confirm(
     "Leave the ring?",
     detail: detail,

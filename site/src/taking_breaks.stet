@@ -75,7 +75,7 @@ pub view OnBreak(back_on: Date, overview: Overview) {
       <p class="muted">"While you're away, only you can read these and your goal."</p>
       <OwnGoal goal={overview.goal}/>
       for card in overview.promises key card.subject.monday {
-        <OwnPromise card={card} is_away={true}/>
+        <OwnPromise card={card} is_present={false}/>
       }
       if overview.promises.is_empty() { <p class="empty">"You have no open promises."</p> }
     </div>
