@@ -1,8 +1,11 @@
 import test_tabs { css }
 import server/scenarios { becomes_true }
+import ./account { signed_in }
 import ./breaks
-import ./helpers { links, monday, trio, trio_with_promise, wait_until }
+import ./helpers { links, monday, play_weeks, quartet, trio, trio_with_promise, wait_until }
+import ./journal
 import ./main { play }
+import ./promising
 
 with scenarios, test_tabs
 
@@ -51,5 +54,48 @@ test "a screen that's left open changes when the break ends" {
     tab = bo.open_tab("/")
     expect tab.is_visible("I'm back")
     expect becomes_true(2m, () => tab.is_visible("Looking after Cy"))
+  })
+}
+
+// Bo has kept two weeks, and at noon on the second one's Monday he promises for the third.
+fn promise_after_two_kept_weeks() {
+  _ = quartet()
+  play_weeks("Bo", "kk")
+  signed_in("Bo").send(Server.promising.make(monday(2), "Swim"))
+}
+
+test "the dialog for a break says that a promise keeps its deadline, and names its week" {
+  address = each("/", "/ring")
+  play(() => {
+    promise_after_two_kept_weeks()
+    tab = signed_in("Bo").open_tab(address)
+    tab.click("Take a break")
+    said = tab.texts(css("dialog")).join(" ")
+    expect not said.contains("wait for you")
+    expect said.contains("open promises keep their deadlines, and can still be marked missed")
+    expect tab.texts(css("dialog .week")) == ["Mar 15 – Mar 21"]
+      and said.split_text(" – ").list().size == 2
+  })
+}
+
+test "a watcher is told that a promise's week was spent away, and can mark it either way" {
+  (is_back_early, outcome) = (each(false, true), each("kept", "missed"))
+  play(() => {
+    promise_after_two_kept_weeks()
+    signed_in("Bo").send(Server.breaks.start(monday(3)))
+    if is_back_early {
+      wait_until(monday(2).start_of_day() + 36h)
+      signed_in("Bo").send(Server.breaks.come_back())
+    }
+
+    wait_until(monday(3).start_of_day() + 36h)
+    (tab, bo) = (signed_in("Ann").open_tab("/"), signed_in("Bo"))
+    expect tab.has_text(css("#theirs .promise"), "Bo was away for most of that week.")
+      == not is_back_early
+    expect tab.has_text(css("#theirs .promise"), "away") == not is_back_early
+    expect bo.send(Server.journal.mine(none)).record.streak == 2
+    tab.click("Mark {outcome}")
+    tab.click("Yes, {outcome}")
+    expect bo.send(Server.journal.mine(none)).record.streak == if outcome == "kept" { 3 } else { 0 }
   })
 }
