@@ -1,8 +1,11 @@
 import test_tabs { css }
-import server/scenarios { becomes_true }
+import server/scenarios { becomes_true, wait }
 import ./account { signed_in }
 import ./breaks
-import ./helpers { links, monday, play_weeks, quartet, trio, trio_with_promise, wait_until }
+import ./check_ins
+import ./helpers {
+  links, monday, newest_promise, play_weeks, quartet, trio, trio_with_promise, wait_until,
+}
 import ./journal
 import ./main { play }
 import ./promising
@@ -97,5 +100,59 @@ test "a watcher is told that a promise's week was spent away, and can mark it ei
     tab.click("Mark {outcome}")
     tab.click("Yes, {outcome}")
     expect bo.send(Server.journal.mine(none)).record.streak == if outcome == "kept" { 3 } else { 0 }
+  })
+}
+
+type Promised = never_made | week_before | on_monday | and_marked
+
+// The break starts at 10:00 on Monday, and lasts for six hours more than this many half days.
+type HalfDays = Int where 0 <= it <= 12
+data Plan { promised: Promised, time_away: HalfDays }
+
+const week_names: List<Text> = [
+  "Mar 1 – Mar 7", "Mar 8 – Mar 14", "Mar 15 – Mar 21", "Mar 22 – Mar 28", "Mar 29 – Apr 4",
+  "Apr 5 – Apr 11", "Apr 12 – Apr 18", "Apr 19 – Apr 25", "Apr 26 – May 2",
+]
+
+// Nine weeks reach back past the watcher's row of six. The last isn't over at the end.
+test "each break's dialog and the watcher's cards tell the truth about any nine weeks" (
+  plans: [Plan; 9],
+) {
+  set_time_limit(2m)
+  play(() => {
+    _ = trio()
+    var open = List<Int>()
+    for week, plan in plans {
+      wait_until(monday(week).start_of_day() + 10h)
+      bo = signed_in("Bo")
+      if plan.promised is not :never_made and not open.has(week) {
+        bo.send(Server.promising.make(monday(week), "Run"))
+        if plan.promised is :and_marked {
+          signed_in("Ann").send(Server.check_ins.mark(newest_promise(bo), :kept, none))
+        } else {
+          open.push(week)
+        }
+      }
+
+      if plans.get(week + 1)?.promised == :week_before {
+        bo.send(Server.promising.make(monday(week + 1), "Swim"))
+        open.push(week + 1)
+      }
+
+      tab = bo.open_tab("/")
+      tab.click("Take a break")
+      expect tab.texts(css("dialog .week"))
+        == open.filter(it => it >= week).map(it => week_names[it])
+      tab.click("Start my break")
+      tab.close()
+      wait(12h * plan.time_away + 6h)
+      bo.send(Server.breaks.come_back())
+    }
+
+    tab = signed_in("Ann").open_tab("/")
+    for week, plan in plans {
+      is_told = tab.has_text(css("#theirs .promise", showing: week_names[week]), "was away")
+      expect is_told == (open.has(week) and week < 8 and plan.time_away >= 7)
+    }
   })
 }
