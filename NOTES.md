@@ -34,6 +34,7 @@
 - A break never changes the order of the members.
 - Someone who is away watches nobody and has no watcher. So nobody else can read their promises or goal, and they can read nobody else's.
 - The ring closes around them as if they had left, and they come back between the nearest members who are present.
+- A break moves no deadline, and an open promise can be marked missed even if its week was spent away.
 - Leaving, or being removed or disabled, ends a break there and then. It changes no link.
 
 ### Promises
@@ -68,6 +69,7 @@
 - A promise has up to 280 characters. Its author and their watcher may each add 50 notes of up to 500. The last word that goes with a mark counts as one.
 - A marked promise stays on the first screen until its week is over, and for at least three days.
 - A streak counts kept promises. A missed one ends it, and so does a past week with no promise. One that's waiting for its mark does neither. Nor does a past week with no promise, if breaks add up to more than half of it, and the journal shows that week as away.
+- The dialog for a break says that open promises keep their deadlines, and names the week of each one whose week isn't over. A watcher's card for an open promise says if breaks added up to more than half of its week, once that week is over.
 - A journal's weeks begin when its owner was first admitted. For someone who was admitted before the app kept that date, they begin with their first promise or week away.
 - The row of recent weeks has the last six that are over, oldest first, and none from before the person first joined. If the app didn't keep that date, it begins with their first week away or the first promise that you may read. Weeks between leaving and being admitted again are in it too.
 - The row's count is of its weeks that show a mark. Its streak follows the usual rule, so it can reach back past the row and include this week. Each is left out if there's nothing to count, and both are while there's no row.

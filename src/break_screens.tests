@@ -151,7 +151,8 @@ test "each break's dialog and the watcher's cards tell the truth about any nine 
 
     tab = signed_in("Ann").open_tab("/")
     for week, plan in plans {
-      is_told = tab.has_text(css("#theirs .promise", showing: week_names[week]), "was away")
+      is_told =
+        tab.count(css("#theirs .promise", showing: week_names[week]), showing: "was away") > 0
       expect is_told == (open.has(week) and week < 8 and plan.time_away >= 7)
     }
   })

@@ -269,9 +269,18 @@ fn Club.sign(self, reader: Int, author: Int, week: Int) -> Sign {
     }
   }
 
-  // Someone who has a watcher is present, so all of their breaks have ended.
+  if @was_away(author, week) { :away } else { :blank }
+}
+
+pub fn Club.open_while_away(self, author: Int) -> List<Int> {
+  open = @cards_of(author, (_, _) => false).map(card => card.week)
+  open.filter(week => week < this_week() and @was_away(author, week))
+}
+
+// Someone who has a watcher is present, so all of their breaks have ended.
+fn Club.was_away(self, author: Int, week: Int) -> Bool {
   taken = @past_breaks.filter(it => it.person == author)
   (starts, ends) = (monday(week).start_of_day(), monday(week + 1).start_of_day())
   time_away = taken.sum(it => max((min(it.until, ends) - max(it.since, starts)).ms(), 0))
-  if time_away > 84h.ms() { :away } else { :blank }
+  time_away > 84h.ms()
 }

@@ -12,7 +12,9 @@ import ./weeks
 pub data PastWeek { monday: Date, entry: Entry?, is_away: Bool }
 
 // The weeks are oldest first. The streak can reach back past them, and include this week.
-pub data RecentWeeks { weeks: List<PastWeek>, streak: Int }
+// `open_while_away` has the Monday of each open promise whose week counts as away, however old it
+// is.
+pub data RecentWeeks { weeks: List<PastWeek>, streak: Int, open_while_away: List<Date> }
 
 const most_weeks_shown = 6
 
@@ -52,6 +54,7 @@ pub fn of(db: State, user: User, author: Str, now: Moment) -> RecentWeeks {
       is_away: weeks_away.has(monday),
     }),
     streak: record.sum_up(entries, weeks_away, this_monday).streak,
+    open_while_away: weeks_away.filter(monday => entries.has(Entry { monday, outcome: none })),
   }
 }
 

@@ -8,7 +8,7 @@ import ../../src/breaks
 import ../../src/home { Overview }
 import ./goal_line { OwnGoal }
 import ./own_promises { OwnPromise }
-import ./week_names { monday_name }
+import ./week_names { date_range, monday_name }
 
 // `children` has any other buttons that belong beside this one.
 pub view BreakOffer(children: view()) {
@@ -28,13 +28,25 @@ pub view BreakOffer(children: view()) {
 
 view BreakDialog(on.close) {
   live choices = Server.breaks.choices()
+  live overview = Server.home.overview()
+  live coming_due =
+    (@overview?.promises else []).filter(card => card.mark is none and card.timing is not :over)
 
   <dialog.Dialog aria-label="Your break" on.close={on.close()}>
     <form on.submit={await Server.breaks.start(form)}>
       <h2>"Take a break?"</h2>
       <p>
-        "It starts now. The ring closes around you until you're back, and your open promises wait for you. You can change the date, or come back sooner."
+        "It starts now. The ring closes around you until you're back. You can change the date, or come back sooner."
       </p>
+      <p>"Your open promises keep their deadlines, and can still be marked missed."</p>
+      for card in @coming_due key card.subject.monday {
+        <p class="alert warning">
+          <span>
+            "You have an open promise for "
+            <b class="week">{date_range(card.subject.monday)}</b> "."
+          </span>
+        </p>
+      }
       <div>
         <label>
           "Back on"
