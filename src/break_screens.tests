@@ -1,3 +1,4 @@
+import random
 import test_tabs { css }
 import server/scenarios { becomes_true, wait }
 import ./account { signed_in }
@@ -106,8 +107,7 @@ test "a watcher is told that a promise's week was spent away, and can mark it ei
 type Promised = never_made | week_before | on_monday | and_marked
 
 // The break starts at 10:00 on Monday, and lasts for six hours more than this many half days.
-type HalfDays = Int where 0 <= it <= 12
-data Plan { promised: Promised, time_away: HalfDays }
+data Plan { promised: Promised, time_away: Int }
 
 const week_names: List<Text> = [
   "Mar 1 – Mar 7", "Mar 8 – Mar 14", "Mar 15 – Mar 21", "Mar 22 – Mar 28", "Mar 29 – Apr 4",
@@ -115,10 +115,11 @@ const week_names: List<Text> = [
 ]
 
 // Nine weeks reach back past the watcher's row of six. The last isn't over at the end.
-test "each break's dialog and the watcher's cards tell the truth about any nine weeks" (
-  plans: [Plan; 9],
-) {
+test "each break's dialog and the watcher's cards tell the truth about nine drawn weeks" {
   set_time_limit(2m)
+  var rng = random.new(u64(each(1..=16)))
+  plans =
+    List.filled_by(9, _ => Plan { promised: Promised.all[rng.below(4)], time_away: rng.below(13) })
   play(() => {
     _ = trio()
     var open = List<Int>()

@@ -96,6 +96,7 @@ fn go(bo: TestClient, admin: TestClient, exit: Exit) {
 }
 
 test "whatever someone's next watcher will read is on their own first screen, for them to use" (
+  exit: Exit,
   has_goal: Bool,
   last_week: Pledge,
   this_week: Pledge,
@@ -103,7 +104,6 @@ test "whatever someone's next watcher will read is on their own first screen, fo
   is_waiting: Bool,
 ) {
   set_time_limit(2m)
-  exit = each(Exit.all)
   play(() => {
     ((ann, bo, _, _), admin) = (quartet(), signed_in("admin"))
     if has_goal { _ = bo.send(Server.goals.set(Edit.of("", "Stay sober"))) }
