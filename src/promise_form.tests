@@ -1,10 +1,14 @@
 // Which week the form for a new promise has chosen. The ticket's week 1 is `monday(0)`.
+import calls { Seen }
+import random
 import test_tabs { BrowserTab, css }
 import server/scenarios { TestClient, wait }
 import ./account { signed_in }
-import ./helpers { monday, trio, trio_with_promise, wait_until }
+import ./club_model { this_week }
+import ./helpers { monday, seated, trio, trio_with_promise, wait_until }
 import ./journal
 import ./main { play }
+import ./promising
 
 with scenarios, test_tabs
 
@@ -61,4 +65,122 @@ test "if the chosen week ends, the words stay, and nothing is saved until anothe
     expect saved(ann) == [(1, "Read")]
     expect chosen(untouched) == "This week, Mar 8 – Mar 14"
   })
+}
+
+test "a reload, or a look at another screen, keeps the words and their week" {
+  (picks, reloads) = (each(false, true), each(false, true))
+  play(() => {
+    tab = seated("Bo").open_tab("/")
+    tab.type(words, "Swim")
+    if picks { tab.click("Next week, Mar 8 – Mar 14") }
+    was_chosen = chosen(tab)
+    if reloads {
+      tab.reload()
+    } else {
+      tab.click("Journal")
+      tab.back()
+    }
+
+    expect tab.value(words) == "Swim" and chosen(tab) == was_chosen
+  })
+}
+
+// ## Drawn histories
+
+// The moves after `send` don't happen in the form. `switch` makes or withdraws a promise on
+// another device.
+type Move = write | pick | cancel | send | switch | midnight | reload | go_and_come_back
+
+const moves: List<Move> = Move.all + [Move.write, :write, :send, :switch, :switch, :switch]
+const dates: List<Text> = ["Mar 1 – Mar 7", "Mar 8 – Mar 14", "Mar 15 – Mar 21"]
+
+// `meant` is the week that was chosen when they began, or that they've picked since.
+data Model { promises: List<(Int, Text)> = [], typed: Text = "", meant: Int? = none }
+
+fn Model.free_weeks(self) -> List<Int> {
+  [this_week(), this_week() + 1].filter(week => not @promises.any(it => it.0 == week))
+}
+
+fn Model.chosen(self) -> Int? {
+  try @free_weeks().first_where(week => @meant is none or @meant == week)
+}
+
+fn label(week: Int) -> Text {
+  "{if week == this_week() { "This" } else { "Next" }} week, {dates[week]}"
+}
+
+test "a promise is saved only for the week that its author meant, whatever happens meanwhile" (
+  seed: u64,
+) {
+  set_time_limit(2m)
+  play(() => {
+    _ = seated("Bo")
+    wait_until(monday(1).start_of_day() - 5m)
+    bo = signed_in("Bo")
+    var model = Model {}, rng = random.new(seed)
+    tab = bo.open_tab("/")
+    for _ in 0..20 {
+      make_move(moves[rng.below(moves.size)], this_week() + rng.below(2), bo, tab, edit model)
+      wait(3s)
+      expect saved(bo) == model.promises.sorted()
+      if model.meant is not none { expect tab.is_visible(words) }
+      if tab.is_visible(words) {
+        expect tab.value(words) == model.typed
+          and chosen(tab) == model.chosen().map(it => label(it))
+      }
+    }
+  })
+}
+
+fn make_move(move: Move, week: Int, bo: TestClient, tab: BrowserTab, edit model: Model) {
+  if move is :write | :pick and tab.is_visible("Plan next week") { tab.click("Plan next week") }
+  match move {
+    :write => if tab.is_visible(words) {
+      model.meant = model.meant else model.chosen()
+      model.typed += "Go"
+      tab.type(words, model.typed)
+    }
+    :pick => if model.free_weeks().has(week) {
+      tab.click(label(week))
+      model.meant = week
+    }
+    :cancel => if tab.is_visible("Cancel") {
+      tab.click("Cancel")
+      model = Model { promises: model.promises }
+    }
+    :send => if model.typed != "" {
+      tab.click("Make my promise")
+      if model.chosen() is some(free) {
+        model = Model { promises: model.promises + [(free, model.typed)] }
+      }
+    }
+    :switch => switch_promise(bo, week, edit model)
+    :midnight => if this_week() == 0 { wait_until(monday(1).start_of_day() + 1s) }
+    :reload | :go_and_come_back => if model.typed != "" {
+      if move is :reload {
+        tab.reload()
+      } else {
+        tab.click("Journal")
+        tab.back()
+      }
+
+      // Stet puts the words back if it can, and otherwise quotes them beside a fresh form.
+      wait(3s)
+      if not tab.is_visible(words) or tab.value(words) == "" {
+        expect tab.screen().contains(model.typed)
+        model = Model { promises: model.promises }
+      }
+    }
+  }
+}
+
+fn switch_promise(bo: TestClient, week: Int, edit model: Model) {
+  made = bo.send(Server.journal.mine(none)).promises
+  if made.first_where(card => card.subject.monday == monday(week)) is some(card) {
+    bo.send(Server.promising.withdraw(Seen.of(card.subject)))
+    model.promises.retain(it => it.0 != week)
+  } else {
+    bo.send(Server.promising.make(monday(week), "Rest"))
+    model.promises.push((week, "Rest"))
+  }
 }
