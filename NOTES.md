@@ -42,6 +42,7 @@
 - A watcher reads the open promises, and only those old ones that they marked themselves.
 - Members and organizers see each link's clock, and so can tell that there was a promise at its last check-in. They learn nothing else of it.
 - Only a member who is present makes a promise, and never for a week that's over. Nobody has two promises for one week.
+- A promise is never saved for a week other than the one that was chosen when its author began typing, unless they picked another.
 - Only its author writes, rewords or withdraws a promise, or says how it went.
 - A promise can't be reworded or withdrawn once a watcher has checked in on it, or once its week is over. Until then it can, even after its author has said that they missed it.
 - Only the author's current watcher marks a promise, so nobody marks their own.
@@ -57,6 +58,7 @@
 ## Other rules that you'd notice
 - A week runs from Monday to Sunday in the club's time zone, which is UTC until an organizer sets it. Changing the zone doesn't move the deadline of a promise that's already made.
 - You can promise for this week or the next. An unmarked promise stays open, and doesn't stop you from making another.
+- The form for a promise offers the soonest free week until someone types in it or picks a week. Pressing "Plan next week" is neither. If the chosen week then ends, or gets a promise from another screen, the words stay and the form asks for another week.
 - If links have been quiet equally long, a newcomer goes into the one that the ring's screen lists first.
 - Disabling an account takes that person out of the ring, or off the waiting list.
 - Changing an account that's only invited withdraws no invitation, and nor does disabling an admin who is already disabled. Demoting a disabled admin does. People lists the withdrawn invitations, for the admin who made the change, until they leave that screen.

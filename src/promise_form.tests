@@ -5,7 +5,7 @@ import test_tabs { BrowserTab, css }
 import server/scenarios { TestClient, wait }
 import ./account { signed_in }
 import ./club_model { this_week }
-import ./helpers { monday, seated, trio, trio_with_promise, wait_until }
+import ./helpers { monday, seated, server_time, trio, trio_with_promise, wait_until }
 import ./journal
 import ./main { play }
 import ./promising
@@ -89,13 +89,24 @@ test "a reload, or a look at another screen, keeps the words and their week" {
 
 // The moves after `send` don't happen in the form. `switch` makes or withdraws a promise on
 // another device.
-type Move = write | pick | cancel | send | switch | midnight | reload | go_and_come_back
+type Move = write | erase | pick | cancel | send | switch | midnight | reload | go_and_come_back
 
 const moves: List<Move> = Move.all + [Move.write, :write, :send, :switch, :switch, :switch]
 const dates: List<Text> = ["Mar 1 – Mar 7", "Mar 8 – Mar 14", "Mar 15 – Mar 21"]
 
-// `meant` is the week that was chosen when they began, or that they've picked since.
-data Model { promises: List<(Int, Text)> = [], typed: Text = "", meant: Int? = none }
+// `meant` is the week that was chosen when they began, or that they've picked since. `quoted` has
+// the words that Stet couldn't put back after a reload, each with the week that it was meant for.
+data Model {
+  promises: List<(Int, Text)> = [],
+  typed: Text = "",
+  meant: Int? = none,
+  quoted: Map<Text, Int?> = Map(),
+}
+
+fn Model.start_afresh(edit self) {
+  @typed = ""
+  @meant = none
+}
 
 fn Model.free_weeks(self) -> List<Int> {
   [this_week(), this_week() + 1].filter(week => not @promises.any(it => it.0 == week))
@@ -113,16 +124,46 @@ test "a promise is saved only for the week that its author meant, whatever happe
   seed: u64,
 ) {
   set_time_limit(2m)
+  var rng = random.new(seed)
+  play_moves(List.filled_by(20, _ => (moves[rng.below(moves.size)], rng.below(2))))
+}
+
+// Each of these ends with a week chosen that a fresh form wouldn't have. A + means next week.
+test "words that are put back after a reload never get another week" {
+  history = each(
+    "pick+ switch+ switch+ write",
+    "write pick+ switch+ switch+",
+    "switch write switch erase write",
+    "switch pick+ switch write",
+    "switch write switch pick pick+",
+    "write switch pick+ erase switch write",
+    "write midnight",
+    "write midnight erase write",
+  )
+
+  steps = "{history} {each("reload", "go_and_come_back")}".split(' ').list()
+  play_moves(steps.map(step => (Move.from_name(step.cut('+').0) else never, step.count("+"))))
+}
+
+// Each step says whether it's about this week, which is 0, or the next.
+fn play_moves(steps: [(Move, Int)]) {
   play(() => {
     _ = seated("Bo")
     wait_until(monday(1).start_of_day() - 5m)
     bo = signed_in("Bo")
-    var model = Model {}, rng = random.new(seed)
+    var model = Model {}
     tab = bo.open_tab("/")
-    for _ in 0..20 {
-      make_move(moves[rng.below(moves.size)], this_week() + rng.below(2), bo, tab, edit model)
+    for (move, ahead) in steps {
+      make_move(move, this_week() + ahead, bo, tab, edit model)
       wait(3s)
       expect saved(bo) == model.promises.sorted()
+
+      // Stet puts quoted words back after all, if the screen comes to look as it did.
+      if tab.is_visible(words) and model.quoted.swap_remove(tab.value(words)) is some(meant) {
+        model.typed = tab.value(words)
+        model.meant = meant
+      }
+
       if model.meant is not none { expect tab.is_visible(words) }
       if tab.is_visible(words) {
         expect tab.value(words) == model.typed
@@ -137,8 +178,12 @@ fn make_move(move: Move, week: Int, bo: TestClient, tab: BrowserTab, edit model:
   match move {
     :write => if tab.is_visible(words) {
       model.meant = model.meant else model.chosen()
-      model.typed += "Go"
+      model.typed += "Go {server_time().ms()}."
       tab.type(words, model.typed)
+    }
+    :erase => if model.typed != "" {
+      model.typed = ""
+      tab.type(words, "")
     }
     :pick => if model.free_weeks().has(week) {
       tab.click(label(week))
@@ -146,12 +191,13 @@ fn make_move(move: Move, week: Int, bo: TestClient, tab: BrowserTab, edit model:
     }
     :cancel => if tab.is_visible("Cancel") {
       tab.click("Cancel")
-      model = Model { promises: model.promises }
+      model.start_afresh()
     }
     :send => if model.typed != "" {
       tab.click("Make my promise")
       if model.chosen() is some(free) {
-        model = Model { promises: model.promises + [(free, model.typed)] }
+        model.promises.push((free, model.typed))
+        model.start_afresh()
       }
     }
     :switch => switch_promise(bo, week, edit model)
@@ -168,7 +214,8 @@ fn make_move(move: Move, week: Int, bo: TestClient, tab: BrowserTab, edit model:
       wait(3s)
       if not tab.is_visible(words) or tab.value(words) == "" {
         expect tab.screen().contains(model.typed)
-        model = Model { promises: model.promises }
+        model.quoted[model.typed] = model.meant
+        model.start_afresh()
       }
     }
   }
