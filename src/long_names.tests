@@ -3,9 +3,13 @@ import calls { Edit }
 import test_tabs { BrowserTab, css }
 import server/scenarios { TestClient }
 import ./account { signed_in }
+import ./breaks
 import ./check_ins
-import ./helpers { monday, own_promise, quartet, watched_promise }
+import ./helpers {
+  asking, monday, newest_promise, own_promise, quartet, wait_until, watched_promise,
+}
 import ./main { play }
+import ./people { invited }
 import ./promising
 
 with scenarios, test_tabs
@@ -57,4 +61,77 @@ test "a long name fits a phone, on the screens of both neighbors and of the orga
       for address in addresses.split(' ') { expect_fit(reader.open_tab(address), [320, 390]) }
     }
   })
+}
+
+// Everyone has the name here, so this needn't know where names are drawn. Ten letters are the most
+// that the ring's picture doesn't shorten, and the last name has the widest character that there
+// is.
+test "any name fits every screen and dialog, from 320 pixels up" {
+  set_time_limit(5m)
+  name = each(
+    "W".repeat(100),
+    "W".repeat(10),
+    "Wide name ".repeat(10).trim() + "s",
+    "語".repeat(100),
+    "﷽".repeat(100),
+  )
+  play(() => {
+    everyone = crowd(name)
+    widths = [320, 390, 700, 1280]
+    for (person, address, buttons) in tour {
+      tab = (everyone.get(person) else never).open_tab(address)
+      expect_fit(tab, widths)
+      for button in buttons {
+        tab.click(button.replace("NAME", name))
+        expect_fit(tab, widths)
+      }
+
+      tab.close()
+    }
+  })
+}
+
+// Who looks, where, and what they then press.
+const tour: List<(Text, Text, List<Text>)> = [
+  ("Ann", "/", ["Mark missed"]),
+  ("Ann", "/account", ["Account menu"]),
+  ("Bo", "/", ["Take a break"]),
+  ("Bo", "/journal", []),
+  ("Cy", "/", []),
+  ("admin", "/ring", [css("tbody tr:first-child button")]),
+  ("Di", "/ring", ["Leave the ring", "Leave"]),
+  ("admin", "/organize", ["Decline NAME", "Cancel", "Admit NAME"]),
+  ("admin", "/people", ["Manage eve@example.com", "Disable", "Disable them"]),
+]
+
+// Ann watches Bo, who has a promise at each stage. Cy is away, and Ed is waiting.
+fn crowd(name: Str) -> Map<Text, TestClient> {
+  (ann, bo, cy, di) = quartet()
+  for (author, watcher) in [(copy bo, copy ann), (copy cy, copy bo), (copy di, copy cy)] {
+    author.send(Server.promising.make(monday(0), "Run twice"))
+    author.send(Server.check_ins.write_note(own_promise(author), "My knee hurts"))
+    watcher.send(Server.check_ins.write_note(watched_promise(watcher), "Rest it"))
+  }
+
+  bo.send(Server.promising.report(own_promise(bo), :missed))
+  bo.send(Server.breaks.start(monday(1)))
+  wait_until(monday(1).start_of_day() + 12h)
+  bo.send(Server.promising.make(monday(1), "Swim"))
+  ann.send(Server.check_ins.mark(newest_promise(bo), :kept, "Well done"))
+  bo.send(Server.promising.make(monday(2), "Swim"))
+  cy.send(Server.breaks.start(monday(3)))
+
+  (eve, _) = invited("eve", :admin)
+  eve.send(
+    Server.people.invite(
+      account.UserName.of(name) else never,
+      "{"w".repeat(60)}@example.com",
+      :organizer,
+    )
+  )
+  _ = asking("Ed")
+  everyone =
+    Map.of(["Ann", "Bo", "Cy", "Di", "Ed", "eve", "admin"], it => (Text(it), signed_in(it)))
+  for _, person in everyone { rename(person, name) }
+  everyone
 }
