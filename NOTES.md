@@ -64,6 +64,7 @@
 - Changing an account that's only invited withdraws no invitation, and nor does disabling an admin who is already disabled. Demoting a disabled admin does. People lists the withdrawn invitations, for the admin who made the change, until they leave that screen.
 - Someone who has left, or was removed or declined, can ask again.
 - A leaver's goal stays, and their open promises stay open. If they're admitted again, their new watcher gets them, as the dialog for leaving says. Until then they're on the leaver's first screen with the same warning, and marked promises are only in the journal.
+- A name has up to 100 characters, and wraps or is shortened to fit on any screen from 320 pixels wide.
 - Two members may have the same name, and only organizers see their addresses.
 - A break ends by itself within the first hour of its Monday, or within an hour of a stopped server's starting, and counts as a break until then. It ends at once if an organizer chooses a zone in which that Monday has begun.
 - From an old screen, a new date is refused if you're already back or the date has changed, and a new break is refused if you're already away.

@@ -13,11 +13,15 @@ main > section { border-top: 1px solid var(--border); padding-top: 1.5rem }
 nav .badge { background: var(--primary); color: var(--primary-foreground) }
 .own-name { max-width: 10rem; overflow: hidden; text-overflow: ellipsis }
 
-/* What people type can be any length, so it wraps. */
-.written { white-space: pre-line; overflow-wrap: anywhere }
-td.person, .list small { white-space: normal; overflow-wrap: anywhere }
+/* What people type can be any length, and a name can be in any sentence, so everything wraps. */
+body { overflow-wrap: anywhere }
+.written { white-space: pre-line }
+td.person, .list small { white-space: normal }
+.list li > div { min-width: 6rem }
 @media (max-width: 40rem) {
-  td.person { min-width: 6.5rem; font-size: 0.85rem }
+  .members :is(th, td) { padding-inline: 0 0.5rem; font-size: 0.85rem }
+  .members td:last-child { padding-inline: 0 }
+  .members .status { white-space: normal; overflow-wrap: normal }
 }
 
 .doorstep, .left-behind { width: 100%; max-width: 34rem; margin-inline: auto }

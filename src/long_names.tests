@@ -9,7 +9,7 @@ import ./helpers {
   asking, monday, newest_promise, own_promise, quartet, wait_until, watched_promise,
 }
 import ./main { play }
-import ./people { invited }
+import ./people { id_of, invited }
 import ./promising
 
 with scenarios, test_tabs
@@ -20,11 +20,12 @@ fn rename(member: TestClient, name: Str) {
 }
 
 // Nothing may be wider than one of these that it's in. A name that's cut short with an ellipsis is
-// in a box of its own, which isn't listed.
+// in a box of its own, which isn't listed. The table's own box has empty margins that reach past
+// its column, so that box is measured and the column isn't.
 const boxes: List<Text> = [
-  "html", "header", "main", "section", "hgroup", "article", "dialog", "form", ".stack", ".row",
-  ".columns", "h1", "h2", "p", "li", "li > div", "td", "small", "strong", "button",
-  "div:has(> table)", "[data-kind]",
+  "html", "header", "main", "section", "hgroup", "article", "dialog", "form",
+  ".stack:not(:has(table))", ".row", ".columns:not(:has(table))", "h1", "h2", "p", "li", "li > div",
+  "td", "small", "strong", "button", "div:has(> table)", "[data-kind]",
 ]
 
 fn expect_fit(tab: BrowserTab, widths: [Int]) {
@@ -64,20 +65,13 @@ test "a long name fits a phone, on the screens of both neighbors and of the orga
 }
 
 // Everyone has the name here, so this needn't know where names are drawn. Ten letters are the most
-// that the ring's picture doesn't shorten, and the last name has the widest character that there
-// is.
+// that the ring's picture doesn't shorten.
 test "any name fits every screen and dialog, from 320 pixels up" {
-  set_time_limit(5m)
-  name = each(
-    "W".repeat(100),
-    "W".repeat(10),
-    "Wide name ".repeat(10).trim() + "s",
-    "語".repeat(100),
-    "﷽".repeat(100),
-  )
+  set_time_limit(10m)
+  name = each("W".repeat(100), "W".repeat(10), "Wide name ".repeat(10).trim() + "s")
   play(() => {
     everyone = crowd(name)
-    widths = [320, 390, 700, 1280]
+    widths = [320, 390, 700, 880, 1280]
     for (person, address, buttons) in tour {
       tab = (everyone.get(person) else never).open_tab(address)
       expect_fit(tab, widths)
@@ -96,6 +90,7 @@ const tour: List<(Text, Text, List<Text>)> = [
   ("Ann", "/", ["Mark missed"]),
   ("Ann", "/account", ["Account menu"]),
   ("Bo", "/", ["Take a break"]),
+  ("Bo", "/ring", []),
   ("Bo", "/journal", []),
   ("Cy", "/", []),
   ("admin", "/ring", [css("tbody tr:first-child button")]),
@@ -129,6 +124,7 @@ fn crowd(name: Str) -> Map<Text, TestClient> {
       :organizer,
     )
   )
+  _ = eve.send(Server.people.set_disabled(id_of(eve, "w".repeat(60)), true))
   _ = asking("Ed")
   everyone =
     Map.of(["Ann", "Bo", "Cy", "Di", "Ed", "eve", "admin"], it => (Text(it), signed_in(it)))

@@ -18,13 +18,13 @@ text { text-anchor: middle; fill: var(--foreground) }
 .initial { font: 600 19px var(--font-heading); fill: var(--primary-text) }
 .me circle { fill: var(--primary) }
 .me .initial { fill: var(--primary-foreground) }
-.name { font-size: 14px }
+.name { overflow: hidden; font-size: 14px; line-height: 24px; text-align: center; text-overflow: ellipsis; white-space: nowrap }
 .me .name { font-weight: 700 }
 .away circle { fill: var(--muted); stroke: var(--muted-foreground); stroke-dasharray: 3 3 }
-.away text, .away .initial { fill: var(--muted-foreground) }
-.away .initial { font-size: 15px }
-.left { text-anchor: end }
-.right { text-anchor: start }
+.away .name { color: var(--muted-foreground) }
+.away .initial { font-size: 15px; fill: var(--muted-foreground) }
+.left { text-align: right }
+.right { text-align: left }
 
 @media (max-width: 40rem) {
   .name { font-size: 17px }

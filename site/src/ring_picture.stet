@@ -58,7 +58,7 @@ view Drawing(members: List<Member>) {
           />
         </g>
       }
-      <Seat member={member} radius={radius} angle={angle}/>
+      <Seat member={member} radius={radius} angle={angle} across={across}/>
     }
   </svg>
 }
@@ -89,7 +89,7 @@ view Arrow(radius: F64, start: F64, end: F64) {
 // The angle that takes an arrow from a seat's center to `gap` beyond its edge.
 fn clearance(radius: F64, gap: F64) -> F64 { (seat_radius + gap) / radius / degree }
 
-view Seat(member: Member, radius: F64, angle: F64) {
+view Seat(member: Member, radius: F64, angle: F64, across: F64) {
   is_away = member.back_on is not none
   (distance, size) = if is_away {
     (radius + away_offset, away_seat_radius)
@@ -99,6 +99,15 @@ view Seat(member: Member, radius: F64, angle: F64) {
 
   (x, y) = point(distance, angle)
   (name_x, name_y) = point(distance + size + 14.0, angle)
+  (is_left, is_right) = (x < -30.0, x > 30.0)
+  room = across - name_x.abs()
+  (name_start, name_width) = if is_left {
+    (-across, room)
+  } else if is_right {
+    (name_x, room)
+  } else {
+    (name_x - 60.0, 120.0)
+  }
 
   <g class="seat" class.me={member.is_me} class.away={is_away}>
     if member.back_on is some(monday) {
@@ -106,9 +115,12 @@ view Seat(member: Member, radius: F64, angle: F64) {
     }
     <circle cx={x.round()} cy={y.round()} r={size}/>
     <text class="initial" x={x} y={y}>{first_letters(member.name.trim(), 1)}</text>
-    <text class="name" class.left={x < -30.0} class.right={x > 30.0} x={name_x} y={name_y}>
-      if member.is_me { "You" } else { {short_name(member.name)} }
-    </text>
+    // Even a few letters can be too wide, and only HTML can shorten text to fit.
+    <foreignObject x={name_start} y={name_y - 12.0} width={name_width} height="24">
+      <div class="name" class.left={is_left} class.right={is_right}>
+        if member.is_me { "You" } else { {short_name(member.name)} }
+      </div>
+    </foreignObject>
   </g>
 }
 

@@ -67,7 +67,7 @@ view MemberTable(members: List<Member>, may_remove: Bool) {
   live table =
     data_table.table(members, member => member.id, columns(may_remove), default_sort: "quiet_since")
 
-  <div class="stack">
+  <div class="stack members">
     if members.size > 10 { <data_table.Search table={@table}/> }
     <data_table.Table table={@table} label="Members" cards={false}>
       view cell(member, field) { <Cell member={member} field={field}/> }
