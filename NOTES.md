@@ -1,7 +1,7 @@
 # Notes
 
 ## Open questions
-- **May a watcher see the marks that someone else made?** Today they may not. The ticket on recent weeks asks for the last six weeks and the current streak, but a watcher reads only those old promises that they marked themselves, and that rule outranks it. So a week that someone else marked looks like one with no promise, and the count and the streak treat it as one. After a change of watcher, even for one week's break, the streak can therefore differ from the journal's. It's usually shorter, but can be longer if the hidden mark is a miss in this week or in a week away. The alternative is to loosen the rule, so that a watcher sees every mark but not its promise's words or notes.
+None.
 
 ## Rules that always hold
 ### Who may do what
@@ -53,6 +53,7 @@
 ### Recent weeks
 - The row of recent weeks, its count and its streak are always about the person that you look after now. If you look after nobody, you see none of them.
 - They're made from that person's breaks, when they first joined, and the promises that you may read. Nothing in them depends on a promise that someone else marked, or on whether there is one.
+- So a watcher never sees a mark that someone else made, even though their streak can then be shorter or longer than the journal's. Such a week counts as one with no promise.
 - Looking at them is no check-in, and changes nothing.
 
 ## Other rules that you'd notice
