@@ -1,6 +1,6 @@
 # The Check-In Ring
 
-An accountability club arranged in a circle. Each member makes one promise a week, and their watcher reads it, cheers them on, and marks it kept or missed. Newcomers join at the link that has gone longest without a check-in, and the ring closes up when someone leaves. A member can take a break until one of the next eight Mondays, and keep their place. A watcher sees a row of that person's recent weeks, with a count and a streak, in which only their own marks show. Members also get a private journal with streaks, and an email on Mondays. NOTES.md has the rules.
+An accountability club arranged in a circle. Each member makes one promise a week, and their watcher reads it, cheers them on, and marks it kept or missed. Newcomers join at the link that has gone longest without a check-in, and the ring closes up when someone leaves. A member can take a break until one of the next eight Mondays, and keep their place, though their promises keep their deadlines. Someone who has left still has their goal and open promises on their first screen, since their next watcher will read them. A watcher sees a row of that person's recent weeks, with a count and a streak, in which only their own marks show. Members also get a private journal with streaks, and an email on Mondays. NOTES.md has the rules.
 
 ## Starting it
     ADMIN_EMAIL=you@example.com ADMIN_PASSWORD=choose-a-long-one stet run --watch
@@ -46,7 +46,7 @@ The list leaves out the emails, the waiting list, joining, signing in, passwords
 - A week shows a promise, with its mark, exactly when there's one that you may read. So every mark in the row is your own.
 - The streak gives away nobody else's marks either. It can therefore be shorter or longer than the one in that person's journal.
 
-How far back the row goes, which weeks are away, the count and the streak's length are only tested.
+How far back the row goes, which weeks are away, which open promises' cards say so, the count and the streak's length are only tested.
 
 ### About valid requests
 - A valid request to ask for a place, admit, leave, remove, start a break, change its date, come back or set a goal is carried out.
@@ -70,8 +70,11 @@ Organizers are trusted too, and need no second organizer's agreement.
 - Which of the promises that you may read are on the first screen and in the journal, and that each card shows what was saved. Drawn histories of up to ten weeks, with five people, their breaks and some restarts, compare what's accepted, and what the screens are sent, including a watcher's recent weeks and streak, with a plain model.
 - That people come back within the hour. The hourly job's step is proved to end just the breaks that are due, but not to run on time.
 - Neighbors who leave, go away or come back at once, other races, old screens, lost replies, crashes and restarts. Each simulated race runs in under ten orders.
-- That demoting or disabling an admin withdraws the right invitations, and ends their links. Drawn histories of changes to accounts are compared with a plain model. The compiler checks only that no other code disables an account or sets a role.
+- That demoting or disabling an admin withdraws the right invitations, and ends their links. Drawn histories of changes to accounts are compared with a plain model. The compiler checks only that nothing outside src/people.stet disables an account or changes its role.
 - Which week a moment falls in, in every zone that can be chosen. Streaks, the record of past breaks, which weeks count as away, emails, accounts, and everything that the page shows.
+- That a promise is saved for the week that its author chose. The server is proved to save it for the week that it's sent, and drawn histories of typing, picking, reloads, midnight and another device test which week the form sends.
+- That someone's goal and open promises are on their first screen wherever they stand, and what the dialogs for leaving and for a break tell them.
+- That names fit. Chromium measures the screens and dialogs that show one, at five widths from 320 to 1,280 pixels, with names of up to 100 W's. It tries no other browser, and only Latin letters.
 - Size. The largest ring that's tested has 200 members. Checking a change takes time that grows with the square of the ring's size, so it's meant for hundreds of people, and not many thousands.
 
 ## Stet's parts
