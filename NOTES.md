@@ -1,7 +1,7 @@
 # Notes
 
 ## Open questions
-None.
+- **May an admin promote someone whose invitation as a member was waiting when another admin was disabled or demoted?** Today they may, and the old link then opens an account with that role. Members' invitations have to stay, and changing an invited account withdraws nothing, so the role counts as the remaining admin's own choice. The alternative is to refuse such a promotion until the person has accepted.
 
 ## Rules that always hold
 ### Who may do what

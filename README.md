@@ -69,7 +69,7 @@ Organizers are trusted too, and need no second organizer's agreement.
 - That the routes which the proof leaves out don't show whether there is a promise. Scenes try the app's routes as a bystander, an admin, a visitor, a new watcher, a watcher who was replaced, has left, was removed or is away, and the last watcher of an author who has left, was removed or is away.
 - Which of the promises that you may read are on the first screen and in the journal, and that each card shows what was saved. Drawn histories of up to ten weeks, with five people, their breaks and some restarts, compare what's accepted, and what the screens are sent, including a watcher's recent weeks and streak, with a plain model.
 - That people come back within the hour. The hourly job's step is proved to end just the breaks that are due, but not to run on time.
-- Neighbors who leave, go away or come back at once, other races, old screens, lost replies, crashes and restarts. Each simulated race runs in under ten orders.
+- Neighbors who leave, go away or come back at once, other races, old screens, lost replies, crashes and restarts. Each simulated race runs in only a dozen or so orders, and most in fewer.
 - That demoting or disabling an admin withdraws the right invitations, and ends their links. Drawn histories of changes to accounts are compared with a plain model. The compiler checks only that nothing outside src/people.stet disables an account or changes its role.
 - Which week a moment falls in, in every zone that can be chosen. Streaks, the record of past breaks, which weeks count as away, emails, accounts, and everything that the page shows.
 - That a promise is saved for the week that its author chose. The server is proved to save it for the week that it's sent, and drawn histories of typing, picking, reloads, midnight and another device test which week the form sends.
