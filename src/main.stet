@@ -46,14 +46,10 @@ claim never uses access.unlock except [
 ]
 
 // Disabling or demoting an admin has to withdraw invitations too, so no other code may do either.
-// The last two that are listed set the role only of someone who is invited.
+// An invitation sets the role only of someone who hasn't accepted.
 claim never uses members.disable except [people.set_disabled]
 
-claim never uses members.set_role except [
-  people.set_role,
-  people.withdraw_staff_invitations,
-  people.Invitation.save,
-]
+claim never uses members.set_role except [people.set_role, people.Invitation.save]
 
 fn main() {
   system.private_file_modes()  // so that this machine's other users can't read what it saves

@@ -126,11 +126,6 @@ fn withdraw_staff_invitations(staff: Staff, edit db: State, edit tx: Tx) -> List
       role: roles.with_rank(member.role),
     })
 
-  for invitation in waiting {
-    // An admin can't remove an equal, but can demote one first.
-    members.set_role(edit tx, invitation.id, Role.member.rank(), members.as_staff(staff), database)
-    withdraw(staff, edit db, edit tx, invitation.id)
-  }
-
+  for invitation in waiting { withdraw(staff, edit db, edit tx, invitation.id) }
   waiting
 }
