@@ -7,7 +7,7 @@ An accountability club arranged in a circle. Each member makes one promise a wee
 
 That needs Node 22.15 or later. Open http://127.0.0.1:8081, sign in as the admin, and set the club's time zone under Organize. Others create an account and ask for a place, and you admit them there. Mail, such as the code to join, is printed in the terminal. With no settings the server still starts, but has no organizer. Admins appoint organizers under People, and can demote or disable each other.
 
-Demoting or disabling an admin withdraws every unaccepted invitation for an organizer or admin, and People says which went. **Accounts that have already accepted stay,** with their roles, even if that admin invited or promoted them. So look through People for any organizer or admin that you don't know. If an earlier release demoted or disabled an admin, look for such invitations too, since it withdrew none.
+Demoting or disabling an admin withdraws every unaccepted invitation for an organizer or admin, and People says which went. **Accounts that have already accepted stay,** with their roles, even if that admin invited or promoted them. So look through People for any organizer or admin that you don't know. If an earlier release demoted or disabled an admin, look for such invitations too, since it withdrew none. An invitation for a member stays. A remaining admin may still promote that account, and its link then gives the new role.
 
 To check a change, run `stet prove --thorough` and `stet test --thorough --scripts`, which needs Python 3 and Chromium. Run `stet accept` after changing a saved type.
 
