@@ -1,11 +1,13 @@
 import server/access_test { Customer }
 import server/scenarios { anonymous }
 import server/two_worlds
-import ./account { joined, signed_in }
 import ./breaks
-import ./helpers { asking, demonstrate_writes, monday, own_promise, seated, trio, watched_promise }
+import ./helpers {
+  asking, demonstrate_writes, invited, joined, monday, own_promise, seated, signed_in, trio,
+  watched_promise,
+}
 import ./main { play }
-import ./people { invited }
+import ./people
 import ./promising
 import ./goals
 import ./waiting

@@ -1,11 +1,11 @@
 import random
 import test_tabs { css }
 import server/scenarios { becomes_true, wait }
-import ./account { signed_in }
 import ./breaks
 import ./check_ins
 import ./helpers {
-  links, monday, newest_promise, play_weeks, quartet, trio, trio_with_promise, wait_until,
+  links, monday, newest_promise, play_weeks, quartet, signed_in, trio, trio_with_promise,
+  wait_until, week_names,
 }
 import ./journal
 import ./main { play }
@@ -108,11 +108,6 @@ type Promised = never_made | week_before | on_monday | and_marked
 
 // The break starts at 10:00 on Monday, and lasts for six hours more than this many half days.
 data Plan { promised: Promised, time_away: Int }
-
-const week_names: List<Text> = [
-  "Mar 1 – Mar 7", "Mar 8 – Mar 14", "Mar 15 – Mar 21", "Mar 22 – Mar 28", "Mar 29 – Apr 4",
-  "Apr 5 – Apr 11", "Apr 12 – Apr 18", "Apr 19 – Apr 25", "Apr 26 – May 2",
-]
 
 // Nine weeks reach back past the watcher's row of six. The last isn't over at the end.
 test "each break's dialog and the watcher's cards tell the truth about nine drawn weeks" {

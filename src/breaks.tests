@@ -1,19 +1,15 @@
-// The ticket's week 1 is `monday(0)`.
 import tasks
-import server/scenarios { Checkpoint, checkpoint, kill, wait }
-import ./account { signed_in }
+import server/scenarios { checkpoint, kill, wait }
 import ./check_ins
 import ./circle
 import ./helpers {
-  asking, links, listing, monday, own_promise, own_words, quartet, seated, trio_with_promise,
-  wait_until, watched_promise, watched_words,
+  Exit, asking, count_to, depart, emails_since, from_utc_to, id_of, last_to, links, listing, monday,
+  own_promise, own_words, quartet, seated, signed_in, trio_with_promise, wait_until,
+  watched_promise, watched_words,
 }
 import ./home
-import ./letters { count_to, last_to }
 import ./main { play }
-import ./people { id_of }
 import ./promising
-import ./time_zone { from_utc_to }
 import ./waiting
 
 with scenarios
@@ -147,17 +143,6 @@ test "someone who is away uses their open promise as before, but can't make one 
   })
 }
 
-pub type Exit = leaves | is_removed | is_disabled
-
-pub fn lose_place(name: Str, how: Exit) {
-  admin = signed_in("admin")
-  match how {
-    :leaves => signed_in(name).send(Server.circle.leave())
-    :is_removed => admin.send(Server.circle.remove(id_of(admin, name)))
-    :is_disabled => _ = admin.send(Server.people.set_disabled(id_of(admin, name), true))
-  }
-}
-
 test "someone who leaves during a break loses their place, and nobody's link changes" {
   how = each(Exit.leaves, :is_removed, :is_disabled)
   play(() => {
@@ -167,7 +152,7 @@ test "someone who leaves during a break loses their place, and nobody's link cha
     wait(1m)
     others = admin.send(Server.circle.members()).filter(member => member.name != "Bo")
     since = checkpoint()
-    lose_place("Bo", how)
+    depart("Bo", how)
     wait(1m)
     expect admin.send(Server.circle.members()) == others
     expect others.all(member => count_to(member.name, since) == 0)
@@ -183,10 +168,6 @@ test "a returner gets an email even if nobody else is present" {
     wait(1m)
     expect last_to("Bo", since).starts_with("You're the only one in the ring for now.")
   })
-}
-
-fn emails_since(since: Checkpoint) -> List<Int> {
-  ["Ann", "Bo", "Cy", "Di"].map(name => count_to(name, since))
 }
 
 test "a break hands promises over, and so does the return on its Monday" {

@@ -1,12 +1,11 @@
 import tasks
 import server/scenarios { wait }
-import ./account { signed_in }
 import ./circle
 import ./helpers {
-  links, monday, own_promise, own_words, seated, trio_with_promise, watched_promise, watched_words,
+  id_of, links, monday, own_promise, own_words, seated, signed_in, trio_with_promise,
+  watched_promise, watched_words,
 }
 import ./main { play }
-import ./people { id_of }
 import ./promising
 import ./waiting
 

@@ -1,9 +1,8 @@
 import tasks
 import server/scenarios { kill, start }
-import ./account { signed_in }
-import ./helpers { asking, links, seated, trio }
+import ./helpers { asking, id_of, links, seated, signed_in, trio }
 import ./main { play }
-import ./people { id_of }
+import ./people
 import ./waiting
 
 with scenarios

@@ -1,6 +1,6 @@
 // A plain model of NOTES.md, for history.tests. It shares no logic with the server. It keeps each
 // member's watcher and every break where the server keeps a list, and it numbers the weeks.
-import ./helpers { monday, server_time }
+import ./helpers { monday, server_time, this_week }
 import ./promise { Outcome, Words }
 
 pub const names: List<Text> = ["Ann", "Bo", "Cy", "Di", "Ed"]
@@ -60,8 +60,6 @@ pub data Step {
   outcome: Outcome,
   has_old_screen: Bool = false,
 }
-
-pub fn this_week() -> Int { (server_time() - monday(0).start_of_day()).ms() / 168h.ms() }
 
 pub fn Club.watcher_of(self, person: Int) -> Int? {
   watcher = try @links.get(person)?.watcher

@@ -2,13 +2,13 @@
 import calls { Edit }
 import test_tabs { BrowserTab, css, in_row }
 import server/scenarios { TestClient, wait }
-import ./account { joined, signed_in }
-import ./breaks
 import ./check_ins
 import ./goals
-import ./helpers { links, monday, newest_promise, quartet, watched_promise }
+import ./helpers {
+  Exit, depart, enable, id_of, joined, links, monday, newest_promise, quartet, signed_in,
+  watched_promise,
+}
 import ./main { play }
-import ./people { id_of }
 import ./promising
 import ./waiting
 import ./circle
@@ -69,8 +69,6 @@ test "someone with no goal and no open promise sees only the way in" {
 
 // ## Wherever someone stands
 
-type Exit = stays | takes_break | leaves | leaves_while_away | is_removed | is_disabled
-
 // What Bo has for a week.
 type Pledge = nothing | unread | read | marked
 
@@ -80,19 +78,6 @@ fn pledge(author: TestClient, watcher: TestClient, week: Int, kind: Pledge) {
   seen = newest_promise(author)
   if kind is :read { watcher.send(Server.check_ins.write_note(seen, "Hi")) }
   if kind is :marked { watcher.send(Server.check_ins.mark(seen, :kept, none)) }
-}
-
-fn go(bo: TestClient, admin: TestClient, exit: Exit) {
-  id = id_of(admin, "Bo")
-  if exit is :takes_break | :leaves_while_away { bo.send(Server.breaks.start(monday(4))) }
-  match exit {
-    :stays | :takes_break => {}
-    :leaves | :leaves_while_away => bo.send(Server.circle.leave())
-    :is_removed => admin.send(Server.circle.remove(id))
-    :is_disabled => for is_disabled in [true, false] {
-      _ = admin.send(Server.people.set_disabled(id, is_disabled))
-    }
-  }
 }
 
 test "whatever someone's next watcher will read is on their own first screen, for them to use" (
@@ -105,13 +90,14 @@ test "whatever someone's next watcher will read is on their own first screen, fo
 ) {
   set_time_limit(2m)
   play(() => {
-    ((ann, bo, _, _), admin) = (quartet(), signed_in("admin"))
+    (ann, bo, _, _) = quartet()
     if has_goal { _ = bo.send(Server.goals.set(Edit.of("", "Stay sober"))) }
     pledge(bo, ann, 0, last_week)
     wait(24h * 7)
     pledge(bo, ann, 1, this_week)
     pledge(bo, ann, 2, if has_next_week { :unread } else { :nothing })
-    go(bo, admin, exit)
+    depart("Bo", exit)
+    if exit is :is_disabled { enable("Bo") }
     (author, is_out) = (signed_in("Bo"), exit is not :stays | :takes_break)
     if is_out and is_waiting { author.send(Server.waiting.ask("")) }
 

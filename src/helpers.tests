@@ -1,19 +1,95 @@
-// What the scenes share.
-import calls { Edit, Seen }
+// What the scenes share. They start the server with `play`, from main.tests.
+import calls { Edit, ExportCall, Seen }
+import test_tabs { BrowserTab }
 import time { Date }
-import server/scenarios { TestClient, checkpoint, wait }
-import ./account { joined, signed_in }
+import server/scenarios {
+  Checkpoint, Reply, TestClient, anonymous, as_user, becomes_true, checkpoint, last_as_reply, wait,
+}
+import ../share/joining { anyone_may_join }
+import ./account
 import ./breaks
 import ./cards { Subject }
 import ./check_ins
 import ./circle
+import ./club_model { Sign }
 import ./goals
 import ./home
-import ./people { id_of, invited }
+import ./people
 import ./promise { Outcome }
 import ./promising
-import ./time_zone { from_utc_to }
+import ./recent_weeks { PastWeek }
+import ./reset
+import ./roles { Role }
+import ./time_zone
 import ./waiting
+
+// ## Accounts
+
+// `Server.FILE.NAME(…)` makes the call that the page would. A client's `send` sends it and returns
+// the result, or fails as it would on the page. `post_call` returns the whole reply.
+pub fn joined(name: Str) -> TestClient {
+  if not anyone_may_join { return invited(name).0 }
+  since = checkpoint()
+  _ = post_join(name, none)
+  as_user(name).with_login(post_join(name, mailed_code(name, since)))
+}
+
+pub fn post_join(name: Str, code: Text?) -> Reply {
+  anonymous().post_call(Server.account.join(name, "{name}@example.com", "a-password", code))
+}
+
+// Returns the code in the newest mail to them, which starts with that or with a link that ends in
+// it.
+pub fn mailed_code(name: Str, since: Checkpoint) -> Text {
+  to_them: Text = "MAIL {name.lower_ascii()}@example.com"
+  expect becomes_true(20s, () => not since.outgoing_calls(to_them).is_empty())
+  line = copy last_as_reply(since.outgoing_calls(to_them)).body.lines()[0]
+  Text(line.cut('#').1 else line)
+}
+
+// The settings in `play` add an admin, who is `signed_in("admin")`.
+pub fn signed_in(name: Str) -> TestClient {
+  signing_in = Server.account.sign_in("{name}@example.com", "a-password")
+  as_user(name).with_login(anonymous().post_call(signing_in))
+}
+
+pub fn join_by_form(tab: BrowserTab, name: Str) {
+  if not anyone_may_join {
+    _ = invited(name)
+    return sign_in_by_form(tab, name, "a-password")
+  }
+
+  tab.click("Create an account")
+  tab.type("Email", "{name}@example.com")
+  tab.type("Name", name)
+  tab.type("Password", "a-password")
+  since = checkpoint()
+  tab.click("Join")
+  tab.type("Code", mailed_code(name, since))
+  tab.click("Join")
+}
+
+pub fn sign_in_by_form(tab: BrowserTab, name: Str, password: Str) {
+  tab.type("Email", "{name}@example.com")
+  tab.type("Password", password)
+  tab.click("Sign in")
+}
+
+// Returns someone whom the admin has invited, and their account's id.
+pub fn invited(name: Str, role: Role = :member) -> (TestClient, Text) {
+  (admin, since) = (signed_in("admin"), checkpoint())
+  admin.send(Server.people.invite(name, "{name}@example.com", role))
+  anonymous().send(Server.reset.set_password(mailed_code(name, since), "a-password"))
+  (signed_in(name), id_of(admin, name))
+}
+
+pub fn id_of(staff: TestClient, name: Str) -> Text {
+  everyone = staff.send(Server.people.list())
+  copy (everyone.first_where(it => it.email.equals_no_case_ascii("{name}@example.com"))
+    else panic("not listed")).id
+}
+
+// ## The ring
 
 pub data Player { client: TestClient, id: Text }
 
@@ -57,14 +133,70 @@ pub fn links() -> Text {
   members.map(member => "{member.watcher else "nobody"}>{member.name}").sorted().join(" ")
 }
 
-// Counts weeks from the one in which a scene starts.
+// What becomes of a member's place.
+pub type Exit = stays | takes_break | leaves | leaves_while_away | is_removed | is_disabled
+
+// A break is until the Monday after next.
+pub fn depart(name: Str, how: Exit) {
+  (member, admin) = (signed_in(name), signed_in("admin"))
+  if how is :takes_break | :leaves_while_away {
+    member.send(Server.breaks.start(monday(this_week() + 2)))
+  }
+
+  match how {
+    :stays | :takes_break => {}
+    :leaves | :leaves_while_away => member.send(Server.circle.leave())
+    :is_removed => admin.send(Server.circle.remove(id_of(admin, name)))
+    :is_disabled => _ = admin.send(Server.people.set_disabled(id_of(admin, name), true))
+  }
+}
+
+pub fn enable(name: Str) {
+  admin = signed_in("admin")
+  _ = admin.send(Server.people.set_disabled(id_of(admin, name), false))
+}
+
+// ## Time
+
+// Weeks are numbered from 0, which is the one in which a scene starts.
 pub fn monday(week: Int) -> Date {
   Date { year: 2027, month: 3, day: 1 }.plus_days(7 * week) else panic("that's too far off")
 }
 
+pub fn week_number(date: Date) -> Int { (date.day_number() - monday(0).day_number()) / 7 }
+
+pub fn this_week() -> Int { (server_time() - monday(0).start_of_day()).ms() / 168h.ms() }
+
+// What the page calls each week, by its number.
+pub const week_names: List<Text> = [
+  "Mar 1 – Mar 7", "Mar 8 – Mar 14", "Mar 15 – Mar 21", "Mar 22 – Mar 28", "Mar 29 – Apr 4",
+  "Apr 5 – Apr 11", "Apr 12 – Apr 18", "Apr 19 – Apr 25", "Apr 26 – May 2",
+]
+
 pub fn server_time() -> Moment { Moment.checked_from_ms(checkpoint().at) else never }
 
 pub fn wait_until(moment: Moment) { wait(moment - server_time()) }
+
+pub fn from_utc_to(zone: Str) -> ExportCall<Text?> {
+  Server.time_zone.choose(Edit.of(some(Text("UTC")), some(Text(zone))))
+}
+
+// ## Emails
+
+pub fn count_to(name: Str, since: Checkpoint) -> Int {
+  since.outgoing_calls("MAIL {name}@example.com").size
+}
+
+pub fn last_to(name: Str, since: Checkpoint) -> Text {
+  last_as_reply(since.outgoing_calls("MAIL {name}@example.com")).body
+}
+
+// Counts the emails to each of Ann, Bo, Cy and Di.
+pub fn emails_since(since: Checkpoint) -> List<Int> {
+  ["Ann", "Bo", "Cy", "Di"].map(name => count_to(name, since))
+}
+
+// ## Promises
 
 pub fn own_words(member: TestClient) -> List<Text> {
   member.send(Server.home.overview()).promises.map(card => Text(card.subject.words))
@@ -83,6 +215,10 @@ pub fn own_promise(member: TestClient) -> Seen<Subject> {
 pub fn watched_promise(watcher: TestClient) -> Seen<Subject> {
   watched = watcher.send(Server.home.overview()).watched else panic("they watch nobody")
   Seen.of(watched.promises[0].subject)
+}
+
+pub fn newest_promise(member: TestClient) -> Seen<Subject> {
+  Seen.of(member.send(Server.home.overview()).promises.last()?.subject else never)
 }
 
 // The same three as `trio`, once Bo has promised to "Run twice" this week.
@@ -107,9 +243,17 @@ pub fn play_weeks(author: Str, history: Str, marked_by: Str = "Ann", from: Int =
   }
 }
 
-pub fn newest_promise(member: TestClient) -> Seen<Subject> {
-  Seen.of(member.send(Server.home.overview()).promises.last()?.subject else never)
+// What a week that the server sent stands for, in the model's terms.
+pub fn sign_of(week: PastWeek) -> Sign {
+  entry = week.entry else return if week.is_away { :away } else { :blank }
+  match entry.outcome {
+    some(:kept) => :kept
+    some(:missed) => :missed
+    none => :waiting
+  }
 }
+
+// ## Secrets
 
 // `two_worlds` makes up an outsider's writes from those that worked in the scene. So this has a
 // passer-by use the ones that it can't guess, while the ring is still empty.

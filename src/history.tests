@@ -2,22 +2,21 @@
 // and everyone's screens.
 import calls { Edit, Seen }
 import random { Rng }
-import time { Date }
 import server/scenarios { Reply, TestClient, kill, start, wait }
-import ./account { joined, signed_in }
 import ./breaks
 import ./cards { Card, Subject }
 import ./check_ins
 import ./circle
-import ./club_model { Club, Move, Shown, Sign, Slot, Step, names, this_week }
-import ./helpers { monday, server_time, wait_until }
+import ./club_model { Club, Move, Shown, Sign, Slot, Step, names }
+import ./helpers {
+  id_of, joined, monday, server_time, sign_of, signed_in, this_week, wait_until, week_number,
+}
 import ./home
 import ./journal
 import ./main { play }
-import ./people { id_of }
 import ./promise { Words }
 import ./promising
-import ./recent_weeks { PastWeek, sign_of }
+import ./recent_weeks { PastWeek }
 import ./waiting
 
 with scenarios
@@ -201,8 +200,6 @@ fn compare_screens(cast: Cast, club: Club) {
     expect shown(client.send(Server.journal.mine(none)).promises) == club.journal(person)
   }
 }
-
-fn week_number(date: Date) -> Int { (date.day_number() - monday(0).day_number()) / 7 }
 
 fn signs(row: [PastWeek]) -> List<(Int, Sign)> {
   row.map(week => (week_number(week.monday), sign_of(week)))

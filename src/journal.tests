@@ -1,12 +1,13 @@
 import test_tabs { css }
 import server/scenarios { wait }
-import ./account { signed_in }
-import ./breaks { Exit, lose_place }
+import ./breaks
 import ./check_ins
 import ./circle
-import ./helpers { monday, seated, trio, wait_until, watched_promise }
+import ./helpers {
+  Exit, depart, enable, id_of, monday, play_weeks, seated, signed_in, trio, wait_until,
+  watched_promise,
+}
 import ./main { play }
-import ./people { id_of }
 import ./promising
 import ./waiting
 
@@ -71,13 +72,6 @@ test "if an earlier release admitted its owner, a journal begins with what's kno
   expect first_week(State {}, "ann", [monday(6)], now) == monday(5)
 }
 
-fn keep_promise(week: Int) {
-  wait_until(monday(week).start_of_day() + 12h)
-  signed_in("Bo").send(Server.promising.make(monday(week), "Run"))
-  ann = signed_in("Ann")
-  ann.send(Server.check_ins.mark(watched_promise(ann), :kept, none))
-}
-
 test "a streak lasts through the weeks that were mostly a break" {
   (hour, away, streaks) = each<(Int, Str, Str)>(
     (60, "Mar 22, Mar 29", "4 weeks, 4 weeks"),  // noon on Wednesday
@@ -86,10 +80,10 @@ test "a streak lasts through the weeks that were mostly a break" {
 
   play(() => {
     _ = trio()
-    for week in 0..3 { keep_promise(week) }
+    play_weeks("Bo", "kkk")
     wait_until(monday(3).start_of_day() + 1h * hour)
     signed_in("Bo").send(Server.breaks.start(monday(5)))
-    keep_promise(5)
+    play_weeks("Bo", "k", from: 5)
     tab = signed_in("Bo").open_tab("/journal")
     expect tab.texts(css(".bead.away + small")).join(", ") == away
     expect tab.texts(css(".stats dd"))[2..].join(", ") == streaks
@@ -103,13 +97,9 @@ test "a break counts while it lasts, and stops counting when its member loses th
     bo.send(Server.breaks.start(monday(8)))
     wait(24h * 8)
     expect bo.send(Server.journal.mine(none)).weeks_away == [monday(0)]
-    lose_place("Bo", how)
+    depart("Bo", how)
     wait(24h * 14)
-    admin = signed_in("admin")
-    if how is :is_disabled {
-      _ = admin.send(Server.people.set_disabled(id_of(admin, "Bo"), false))
-    }
-
+    if how is :is_disabled { enable("Bo") }
     expect signed_in("Bo").open_tab("/journal").texts(css(".bead.away + small")) == ["Mar 1"]
   })
 }

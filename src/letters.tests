@@ -1,20 +1,12 @@
 import calls { Edit }
 import test_tabs
-import server/scenarios { Checkpoint, checkpoint, kill, last_as_reply, start, wait }
+import server/scenarios { checkpoint, kill, start, wait }
 import ./circle
-import ./helpers { asking, seated, trio, trio_with_promise }
+import ./helpers { asking, count_to, emails_since, last_to, seated, trio, trio_with_promise }
 import ./main { play }
 import ./state { UserName, ring_of }
 
 with scenarios
-
-pub fn count_to(name: Str, since: Checkpoint) -> Int {
-  since.outgoing_calls("MAIL {name}@example.com").size
-}
-
-pub fn last_to(name: Str, since: Checkpoint) -> Text {
-  last_as_reply(since.outgoing_calls("MAIL {name}@example.com")).body
-}
 
 test "a newcomer is told their place, and a leaver's two neighbors are told theirs" {
   play(() => {
@@ -28,7 +20,7 @@ test "a newcomer is told their place, and a leaver's two neighbors are told thei
     bo.send(Server.circle.leave())
     wait(1m)
     expect last_to("Ann", departure).starts_with("You look after Di, and Cy looks after you.")
-    expect ["Ann", "Bo", "Cy", "Di"].map(name => count_to(name, departure)) == [1, 0, 0, 1]
+    expect emails_since(departure) == [1, 0, 0, 1]
   })
 }
 
@@ -47,7 +39,7 @@ test "Monday's email goes once to each member who wants it, and quotes no promis
     kill()
     start([])
     wait(3h)
-    expect ["Ann", "Bo", "Cy", "Di"].map(name => count_to(name, since)) == [1, 1, 0, 0]
+    expect emails_since(since) == [1, 1, 0, 0]
     expect not last_to("Ann", since).contains("Run twice")
   })
 }

@@ -2,14 +2,15 @@
 import calls { Edit }
 import test_tabs { BrowserTab, css }
 import server/scenarios { TestClient }
-import ./account { signed_in }
+import ./account
 import ./breaks
 import ./check_ins
 import ./helpers {
-  asking, monday, newest_promise, own_promise, quartet, wait_until, watched_promise,
+  asking, id_of, invited, monday, newest_promise, own_promise, quartet, signed_in, wait_until,
+  watched_promise,
 }
 import ./main { play }
-import ./people { id_of, invited }
+import ./people
 import ./promising
 
 with scenarios, test_tabs

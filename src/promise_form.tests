@@ -1,11 +1,12 @@
-// Which week the form for a new promise has chosen. The ticket's week 1 is `monday(0)`.
+// Which week the form for a new promise has chosen.
 import calls { Seen }
 import random
 import test_tabs { BrowserTab, css }
 import server/scenarios { TestClient, wait }
-import ./account { signed_in }
-import ./club_model { this_week }
-import ./helpers { monday, seated, server_time, trio, trio_with_promise, wait_until }
+import ./helpers {
+  monday, seated, server_time, signed_in, this_week, trio, trio_with_promise, wait_until,
+  week_names, week_number,
+}
 import ./journal
 import ./main { play }
 import ./promising
@@ -17,9 +18,9 @@ const request_to_pick = "Pick another week"
 
 // Returns each of their promises with the number of its week, oldest first.
 fn saved(member: TestClient) -> List<(Int, Text)> {
-  member.send(Server.journal.mine(none)).promises.reversed().map(card => {
-    ((card.subject.monday.day_number() - monday(0).day_number()) / 7, Text(card.subject.words))
-  })
+  member.send(Server.journal.mine(none)).promises
+    .reversed()
+    .map(card => { (week_number(card.subject.monday), Text(card.subject.words)) })
 }
 
 fn chosen(tab: BrowserTab) -> Text? {
@@ -92,7 +93,6 @@ test "a reload, or a look at another screen, keeps the words and their week" {
 type Move = write | erase | pick | cancel | send | switch | midnight | reload | go_and_come_back
 
 const moves: List<Move> = Move.all + [Move.write, :write, :send, :switch, :switch, :switch]
-const dates: List<Text> = ["Mar 1 – Mar 7", "Mar 8 – Mar 14", "Mar 15 – Mar 21"]
 
 // `meant` is the week that was chosen when they began, or that they've picked since. `quoted` has
 // the words that Stet couldn't put back after a reload, each with the week that it was meant for.
@@ -117,7 +117,7 @@ fn Model.chosen(self) -> Int? {
 }
 
 fn label(week: Int) -> Text {
-  "{if week == this_week() { "This" } else { "Next" }} week, {dates[week]}"
+  "{if week == this_week() { "This" } else { "Next" }} week, {week_names[week]}"
 }
 
 test "a promise is saved only for the week that its author meant, whatever happens meanwhile" (

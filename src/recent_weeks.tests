@@ -1,25 +1,15 @@
 import server/scenarios { wait }
-import ./account { signed_in }
 import ./breaks
 import ./circle
 import ./club_model { Sign }
-import ./helpers { monday, play_weeks, quartet, seated, trio, wait_until }
+import ./helpers {
+  from_utc_to, id_of, monday, play_weeks, quartet, seated, sign_of, signed_in, trio, wait_until,
+}
 import ./home
 import ./main { play }
-import ./people { id_of }
-import ./time_zone { from_utc_to }
 import ./waiting
 
 with scenarios
-
-pub fn sign_of(week: PastWeek) -> Sign {
-  entry = week.entry else return if week.is_away { :away } else { :blank }
-  match entry.outcome {
-    some(:kept) => :kept
-    some(:missed) => :missed
-    none => :waiting
-  }
-}
 
 table letter_for(sign: Sign) -> Str {
   :kept    => "k"

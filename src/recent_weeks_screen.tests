@@ -1,11 +1,11 @@
-// The ticket's week 1 is `monday(0)`.
 import test_tabs { BrowserTab, css }
 import server/scenarios { becomes_true, wait }
-import ./account { signed_in }
 import ./breaks
 import ./check_ins
 import ./circle
-import ./helpers { links, monday, play_weeks, quartet, seated, wait_until, watched_promise }
+import ./helpers {
+  links, monday, play_weeks, quartet, seated, signed_in, wait_until, watched_promise,
+}
 import ./main { play }
 import ./promising
 

@@ -1,8 +1,7 @@
 import test_tabs { css }
 import server/scenarios { becomes_true, wait }
-import ./account { signed_in }
 import ./breaks
-import ./helpers { links, listing, monday, quartet, seated, trio }
+import ./helpers { links, listing, monday, quartet, seated, signed_in, trio }
 import ./main { play }
 
 with scenarios, test_tabs

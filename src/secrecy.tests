@@ -3,21 +3,17 @@
 import calls { Edit, Seen }
 import server/scenarios { Reply, TestClient, anonymous, wait }
 import server/two_worlds
-import ./account { signed_in }
-import ./breaks
 import ./cards { Subject }
 import ./check_ins
 import ./circle
 import ./goals
 import ./helpers {
-  asking, demonstrate_writes, links, monday, own_promise, seated, trio, trio_with_promise,
-  watched_promise,
+  Exit, asking, demonstrate_writes, depart, from_utc_to, id_of, links, monday, own_promise, seated,
+  signed_in, trio, trio_with_promise, watched_promise,
 }
 import ./main { play }
-import ./people { id_of }
 import ./promising
 import ./reset
-import ./time_zone { from_utc_to }
 import ./waiting
 
 with scenarios
@@ -114,17 +110,6 @@ test "a new watcher's recent weeks and streak don't show that someone else marke
   })
 }
 
-type Departure = leaves | is_removed | takes_break
-
-fn depart(member: TestClient, name: Str, how: Departure) {
-  admin = signed_in("admin")
-  match how {
-    :leaves => member.send(Server.circle.leave())
-    :is_removed => admin.send(Server.circle.remove(id_of(admin, name)))
-    :takes_break => member.send(Server.breaks.start(monday(2)))
-  }
-}
-
 // Bo changes all that he can about the promise that Ann has read, and makes another.
 fn carry_on(bo: TestClient) -> Reply {
   _ = bo.send(Server.goals.set(Edit.of("", "A marathon")))
@@ -136,11 +121,11 @@ fn carry_on(bo: TestClient) -> Reply {
 
 test "a watcher who has left, or was removed, learns nothing more of the promise" {
   set_time_limit(5m)
-  how = each(Departure.leaves, :is_removed)
+  how = each(Exit.leaves, :is_removed)
   two_worlds.run(play, worlds => {
     demonstrate_writes()
     (ann, bo, cy) = trio_with_promise()
-    depart(ann, "Ann", how)
+    depart("Ann", how)
     _ = worlds.secretly(owner: cy, outsiders: [copy ann], () => {
       _ = carry_on(bo)
       cy.post_call(Server.check_ins.mark(watched_promise(cy), :missed, "Get well"))
@@ -156,7 +141,7 @@ test "a watcher who is away learns nothing more of the promise, until they come 
   two_worlds.run(play, except: ["POST /_calls/breaks/come_back"], worlds => {
     demonstrate_writes()
     (ann, bo, cy) = trio_with_promise()
-    depart(ann, "Ann", :takes_break)
+    depart("Ann", :takes_break)
     _ = worlds.secretly(owner: cy, outsiders: [copy ann], () => carry_on(bo))
     cy.send(Server.check_ins.mark(watched_promise(cy), :kept, "Get well"))
     try_guess(ann, "Bo")
@@ -165,11 +150,11 @@ test "a watcher who is away learns nothing more of the promise, until they come 
 
 test "once an author has left, was removed or is away, their last watcher learns nothing more" {
   set_time_limit(5m)
-  how = each(Departure.leaves, :is_removed, :takes_break)
+  how = each(Exit.leaves, :is_removed, :takes_break)
   two_worlds.run(play, worlds => {
     demonstrate_writes()
     (ann, bo, _) = trio_with_promise()
-    depart(bo, "Bo", how)
+    depart("Bo", how)
     _ = worlds.secretly(owner: bo, outsiders: [copy ann], () => carry_on(bo))
     try_guess(ann, "Bo")
   })

@@ -1,13 +1,7 @@
-import calls { ExportCall }
 import test_tabs { css }
 import server/scenarios { wait }
-import ./account { joined, signed_in }
-import ./helpers { seated }
+import ./helpers { from_utc_to, joined, seated, signed_in }
 import ./main { play }
-
-pub fn from_utc_to(zone: Str) -> ExportCall<Text?> {
-  Server.time_zone.choose(Edit.of(some(Text("UTC")), some(Text(zone))))
-}
 
 test "an organizer chooses the club's time zone" with scenarios, test_tabs {
   play(() => {

@@ -1,10 +1,10 @@
 import tasks
 import test_tabs { open_tab }
 import server/scenarios { anonymous, wait }
-import ./account { join_by_form, signed_in }
-import ./helpers { asking, links, monday, seated, trio, watched_words }
+import ./helpers {
+  asking, id_of, invited, join_by_form, links, monday, seated, signed_in, trio, watched_words,
+}
 import ./main { play }
-import ./people { id_of, invited }
 import ./circle
 import ./promising
 
