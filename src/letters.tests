@@ -4,7 +4,8 @@ import server/scenarios { checkpoint, kill, start, wait }
 import ./circle
 import ./helpers { asking, count_to, emails_since, last_to, seated, trio, trio_with_promise }
 import ./main { play }
-import ./state { UserName, ring_of }
+import ./samples { ring_of }
+import ./state { UserName }
 
 with scenarios
 

@@ -1,13 +1,8 @@
-const week = weeks.containing(Moment.epoch() + 24h * 30, "UTC")
-const fresh = Promise { week, words: "Run twice" }
+import ./samples { fresh, noted_by, week }
 
 // Returns what this person may do to a promise of Ann's.
 fn allowed(saved: Promise, user_id: Str, now: Moment) -> List<Action> {
   Action.all.filter(action => saved.refusal("ann", user_id, action, now) is none)
-}
-
-fn with_notes(writer: Str, count: Int) -> Promise {
-  Promise { ..fresh, notes: List.filled(count, Note { writer, text: "Hi", at: week.starts }) }
 }
 
 test "what an author may do before, during and after the week" {
@@ -29,12 +24,12 @@ test "a promise can be marked missed early only if its author says that they mis
 }
 
 test "a watcher's note fixes the words, and the author's own doesn't" {
-  expect not allowed(with_notes("bo", 1), "ann", week.starts).has(:change)
-  expect allowed(with_notes("ann", 1), "ann", week.starts).has(:change)
+  expect not allowed(noted_by("bo", 1), "ann", week.starts).has(:change)
+  expect allowed(noted_by("ann", 1), "ann", week.starts).has(:change)
 }
 
 test "each person may write fifty notes" {
-  expect allowed(with_notes("ann", 49), "ann", week.starts).has(:write_note)
-  expect not allowed(with_notes("ann", 50), "ann", week.starts).has(:write_note)
-  expect allowed(with_notes("ann", 50), "bo", week.starts).has(:write_note)
+  expect allowed(noted_by("ann", 49), "ann", week.starts).has(:write_note)
+  expect not allowed(noted_by("ann", 50), "ann", week.starts).has(:write_note)
+  expect allowed(noted_by("ann", 50), "bo", week.starts).has(:write_note)
 }

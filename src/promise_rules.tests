@@ -1,10 +1,8 @@
 // These tests break each rule about promises on purpose. Ann watches Bo, whose promise it is.
-import ./promise { Mark, Outcome }
-import ./state { PromiseKey, ring_of }
+import ./samples { fresh, marked_by, noted_by, ring_of, week }
+import ./state { PromiseKey }
 import ./weeks
 
-const week = weeks.containing(Moment.epoch() + 24h * 30, "UTC")
-const fresh = Promise { week, words: "Run twice" }
 const reworded = Promise { week, words: "Run once" }
 
 fn rule_broken_by(
@@ -27,14 +25,6 @@ fn rule_broken_by(
 
   saved_state.run_rules(before, after, edit tx)
   tx.broken_rule.map(broken => Text(broken.text()))
-}
-
-fn marked_by(watcher: Str, outcome: Outcome = :kept) -> Promise {
-  Promise { ..fresh, mark: Mark { outcome, watcher, at: week.starts } }
-}
-
-fn noted_by(writer: Str, count: Int = 1) -> Promise {
-  Promise { ..fresh, notes: List.filled(count, Note { writer, text: "Hi", at: week.starts }) }
 }
 
 test "a promise belongs to its author" {

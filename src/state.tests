@@ -1,27 +1,10 @@
 // These tests break each rule in `State.rules` on purpose. The mutations never do, so nothing else
 // would notice if a rule were weakened or removed.
-import ./promise { Mark, Note }
-import ./ring { Break, Seat }
+import ./ring { Seat }
+import ./samples { fresh, marked_by, next_monday, noted_by, ring_of, week }
 
 const organizer = Role.organizer.rank()
 const request = Request { greeting: "", asked_at: Moment.epoch() }
-
-const first_monday = time.Date { year: 1970, month: 1, day: 5 }
-
-// A name that starts with "-" is someone who is away until `first_monday`.
-pub fn ring_of(members: Str) -> Ring {
-  Ring {
-    seats: members.split(' ').list().map(name => Seat {
-      member: name.strip_prefix("-") else name,
-      quiet_since: Moment.epoch(),
-      away: if name.starts_with("-") {
-        Break { since: Moment.epoch(), back_on: first_monday }
-      } else {
-        none
-      },
-    }),
-  }
-}
 
 // Returns the first rule that `user_id` breaks by this edit. A test names the one that it expects,
 // or another rule could hide its loss. At the start, Ann, Bo and Cy are in the ring, each with an
@@ -35,7 +18,7 @@ fn rule_broken_by(
 ) -> Text? {
   var before = State { ring: ring_of(members) }
   before.requests.insert("di", request)
-  for author in ["ann", "bo", "cy"] { put_promise(edit before, author, open_promise) }
+  for author in ["ann", "bo", "cy"] { put_promise(edit before, author, fresh) }
   var after = copy before, tx = saved_state.fake_tx(user_id, now, role)
   make_edit(edit after)
   saved_state.run_rules(before, after, edit tx)
@@ -121,16 +104,10 @@ test "those who stay keep their order" {
   expect tx.broken_rule.map(broken => Text(broken.text())) == expected
 }
 
-const week = weeks.containing(Moment.epoch(), "UTC")
-const open_promise = Promise { week, words: "Run twice" }
 const later = Moment.epoch() + 1h
 
 fn put_promise(edit current: State, author: Str, saved: Promise) {
   current.promises.put((author, week.monday), Private(author, saved))
-}
-
-fn with_note(writer: Str) -> Promise {
-  Promise { ..open_promise, notes: [Note { writer, text: "Hi", at: later }] }
 }
 
 // At `later`, this user saves a promise and leaves Bo's clock at `clock`.
@@ -148,21 +125,20 @@ fn rule_broken_by_check_in(
 
 test "only a link's watcher checks in on it" {
   rule = "only a link's watcher checks in on it"
-  expect rule_broken_by_check_in("ann", with_note("ann"), later) is none
+  expect rule_broken_by_check_in("ann", noted_by("ann"), later) is none
   other = each("bo", "cy")
-  expect rule_broken_by_check_in(other, each(open_promise, with_note(other)), later) == rule
+  expect rule_broken_by_check_in(other, each(fresh, noted_by(other)), later) == rule
 }
 
 test "a check-in takes a note or a mark, on the promise of the person who is watched" {
   rule = "only a link's watcher checks in on it"
-  expect rule_broken_by_check_in("ann", open_promise, later) == rule
-  expect rule_broken_by_check_in("ann", with_note("ann"), later, author: "ann") == rule
+  expect rule_broken_by_check_in("ann", fresh, later) == rule
+  expect rule_broken_by_check_in("ann", noted_by("ann"), later, author: "ann") == rule
 }
 
 test "a watcher's note or mark restarts their clock" {
   rule = "a watcher's note or mark restarts their clock"
-  marked = Promise { ..open_promise, mark: Mark { outcome: :kept, watcher: "ann", at: later } }
-  answered = each(marked, with_note("ann"))
+  answered = each(marked_by("ann"), noted_by("ann"))
   expect rule_broken_by_check_in("ann", answered, later) is none
   expect rule_broken_by_check_in("ann", answered, Moment.epoch()) == rule
 }
@@ -170,7 +146,7 @@ test "a watcher's note or mark restarts their clock" {
 test "a check-in sets the clock to the present moment" {
   rule = "a link's clock starts at the present moment"
   wrong = each(Moment.epoch() - 1h, later - 1ms, later + 1ms)
-  expect rule_broken_by_check_in("ann", with_note("ann"), wrong) == rule
+  expect rule_broken_by_check_in("ann", noted_by("ann"), wrong) == rule
 }
 
 test "an admission starts the newcomer's two clocks, and no other" {
@@ -225,7 +201,7 @@ test "nobody gets a second promise for a week by saving it under another date" {
   rule = "a promise is saved under its author and its week"
   tuesday = week.monday.plus_days(1) else never
   expect rule_broken_by("bo", current => {
-    current.promises.put(("bo", tuesday), Private("bo", open_promise))
+    current.promises.put(("bo", tuesday), Private("bo", fresh))
   }) == rule
 }
 
@@ -246,7 +222,7 @@ test "a newcomer goes directly before the person they'll watch, or first if all 
 // At `later`, this user starts Bo's break, or changes its date if `members` has him away.
 fn rule_broken_by_break(user_id: Str, members: Str, days: Int = 7, since: Moment = later) -> Text? {
   rule_broken_by(user_id, organizer, later, members, current => {
-    back_on = first_monday.plus_days(days) else never
+    back_on = next_monday.plus_days(days) else never
     if current.ring.has("bo") { current.ring.set_away("bo", back_on, since) }
   })
 }
@@ -273,7 +249,7 @@ fn rule_broken_by_return(user_id: Str, now: Moment, clock_error: Duration = 0s) 
 }
 
 test "only you bring yourself back early" {
-  (other, midnight) = (each("ann", ""), first_monday.start_of_day())
+  (other, midnight) = (each("ann", ""), next_monday.start_of_day())
   expect rule_broken_by_return("bo", later) is none
   expect rule_broken_by_return(other, midnight - 1ms) == "only you bring yourself back early"
   expect rule_broken_by_return(other, midnight) is none
