@@ -3,7 +3,8 @@ import random
 import tasks
 import test_tabs { BrowserTab, css }
 import server/scenarios { TestClient, anonymous, checkpoint, wait }
-import ./helpers { id_of, invited, mailed_code, quartet, signed_in }
+import ./account
+import ./helpers { id_of, invited, joined, listing, mailed_code, quartet, signed_in }
 import ./main { play }
 import ./people
 import ./reset
@@ -87,6 +88,29 @@ test "the page lists what each change withdrew, even if its reply is lost, and n
     anonymous().send(Server.reset.send_link("spare@example.com"))
     wait(1h)
     expect since.outgoing_calls("MAIL spare@example.com").is_empty()
+  })
+}
+
+test "a withdrawn invitation ends its link, and frees its address" {
+  play(() => {
+    _ = quartet()
+    admin = signed_in("admin")
+    code = invite(admin, "Gil", :member)
+    manage(admin.open_tab("/people"), "gil", "Withdraw invitation")
+    expect not link_works(code)
+    expect joined("Gil").open_tab("/").is_visible("Ask for a place")
+    expect listing() == "Ann Bo Cy Di"
+  })
+}
+
+test "a remaining admin may promote an invited member, whose link then gives that role" {
+  play(() => {
+    (admin, (eve, _)) = (signed_in("admin"), invited("eve", :admin))
+    code = invite(eve, "Gil", :member)
+    office = admin.open_tab("/people")
+    manage(office, "eve", "Disable")
+    manage(office, "gil", "Make admin")
+    expect link_works(code) and signed_in("gil").send(Server.account.is_admin())
   })
 }
 

@@ -2,10 +2,14 @@ import calls { Edit }
 import test_tabs
 import server/scenarios { checkpoint, kill, start, wait }
 import ./circle
-import ./helpers { asking, count_to, emails_since, last_to, seated, trio, trio_with_promise }
+import ./helpers {
+  asking, count_to, depart, emails_since, from_utc_to, last_to, monday, quartet, seated, signed_in,
+  trio, trio_with_promise, wait_until,
+}
 import ./main { play }
 import ./samples { ring_of }
 import ./state { UserName }
+import ./waiting
 
 with scenarios
 
@@ -42,6 +46,37 @@ test "Monday's email goes once to each member who wants it, and quotes no promis
     wait(3h)
     expect emails_since(since) == [1, 1, 0, 0]
     expect not last_to("Ann", since).contains("Run twice")
+  })
+}
+
+test "Monday's email comes at 08:00 in the club's zone, also to someone who turned it back on" {
+  play(() => {
+    (_, _, cy, di) = quartet()
+    _ = signed_in("admin").send(from_utc_to("America/New_York"))
+    for member in [cy, copy di] { member.send(Server.account.set_wants_email(false)) }
+    wait(48h)
+    di.send(Server.account.set_wants_email(true))
+
+    since = checkpoint()
+    wait_until(monday(1).start_of_day() + 12h + 59m)
+    expect emails_since(since) == [0, 0, 0, 0] and count_to("admin", since) == 0
+    wait_until(monday(1).start_of_day() + 14h)
+    expect emails_since(since) == [1, 1, 0, 1]
+    expect last_to("Di", since).starts_with("You look after Ann, and Cy looks after you.")
+  })
+}
+
+test "someone who is declined or removed gets no email, and can ask again" with test_tabs {
+  play(() => {
+    ((_, bo, _, _), ed) = (quartet(), asking("Ed"))
+    wait(1h)
+    since = checkpoint()
+    signed_in("admin").send(Server.waiting.decline(ed.id))
+    depart("Bo", :is_removed)
+    wait(1m)
+    expect emails_since(since) == [1, 0, 1, 0] and count_to("Ed", since) == 0
+    expect last_to("Ann", since).starts_with("You look after Cy, and Di looks after you.")
+    for outsider in [bo, ed.client] { expect outsider.open_tab("/").is_visible("Ask for a place") }
   })
 }
 

@@ -2,7 +2,7 @@ import calls { Edit }
 import test_tabs { css }
 import server/scenarios { wait }
 import ./check_ins
-import ./helpers { monday, own_words, seated, trio_with_promise, watched_promise }
+import ./helpers { monday, own_words, quartet, seated, trio_with_promise, watched_promise }
 import ./main { play }
 import ./promising
 
@@ -25,6 +25,29 @@ test "a member promises for this week, and then for the next" {
     expect tab.texts(css(".promise .badge")) == ["This week", "Next week"]
     expect tab.texts(css(".promise .week")) == ["Mar 1 – Mar 7", "Mar 8 – Mar 14"]
     expect not tab.is_visible("Plan next week")
+  })
+}
+
+test "the limits on a goal, a promise and a note count letters, and not bytes" {
+  play(() => {
+    (ann, bo, _, _) = quartet()
+    tab = bo.open_tab("/")
+    tab.click("Set a goal")
+    for (field, button, limit, refusal) in [
+      ("What are you working toward?", "Save goal", 120, "Keep it to 120 characters."),
+      ("I promise to…", "Make my promise", 280, "Write a promise of up to 280 characters."),
+      ("Note", "Send note", 500, "Write a note of up to 500 characters."),
+    ] {
+      tab.type(field, "é".repeat(limit + 1))
+      tab.click(button)
+      expect tab.is_visible(refusal)
+      tab.type(field, "é".repeat(limit))
+      tab.click(button)
+      expect not tab.is_visible(refusal)
+    }
+
+    expect ann.open_tab("/").texts(css("#theirs .written"))
+      == ["é".repeat(120), "é".repeat(280), "é".repeat(500)]
   })
 }
 

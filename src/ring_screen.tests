@@ -81,3 +81,19 @@ test "the table says who is away and until when, and the picture's links pass th
     expect listing() == "Ann Cy Di"
   })
 }
+
+test "a growing ring gets a search box, then zoom buttons, and then pages" {
+  set_time_limit(2m)
+  play(() => {
+    for size in 1..=26 {
+      _ = seated("P{size}")
+      if size is not 10 | 11 | 16 | 17 | 25 | 26 { continue }
+      tab = signed_in("P1").open_tab("/ring")
+      expect tab.is_visible(css("input[type=search]")) == (size >= 11)
+      expect [tab.is_visible("Zoom in"), tab.is_visible("Zoom out")] == [size >= 17, size >= 17]
+      expect tab.count(css("tbody tr")) == min(size, 25) and tab.count(css(".seat")) == size
+      expect tab.screen().contains("1–25 of {size}") == (size == 26)
+      tab.close()
+    }
+  })
+}

@@ -21,7 +21,11 @@ fn seat_of(description: Str) -> Seat {
   Seat {
     member: name.strip_prefix("-") else name,
     quiet_since: on_day((day else "0").to_int() else panic("that isn't a day")),
-    away: if name.starts_with("-") { Break { since: on_day(0), back_on: next_monday } } else { none },
+    away: if name.starts_with("-") {
+      Break { since: on_day(0), back_on: next_monday }
+    } else {
+      none
+    },
   }
 }
 

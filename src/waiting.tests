@@ -1,8 +1,9 @@
 import tasks
-import test_tabs { open_tab }
-import server/scenarios { anonymous, wait }
+import test_tabs { css, open_tab }
+import server/scenarios { anonymous, becomes_true, wait }
 import ./helpers {
-  asking, id_of, invited, join_by_form, links, monday, seated, signed_in, trio, watched_words,
+  asking, id_of, invited, join_by_form, links, monday, quartet, seated, signed_in, trio,
+  watched_words,
 }
 import ./main { play }
 import ./circle
@@ -109,5 +110,24 @@ test "two organizers who admit someone at once give them one seat" with scenario
       and e.message == "You're already in the ring."
     expect di.client.send(Server.waiting.take_back()) fails e
       and e.message.contains("already been admitted")
+  })
+}
+
+test "asking again keeps someone's turn, and taking it back doesn't" with scenarios, test_tabs {
+  play(() => {
+    _ = quartet()
+    ed = asking("Ed").client
+    wait(1m)
+    _ = asking("Flo")
+    ed.send(Server.waiting.ask("Bo sent me."))  // as a screen from before his request would
+
+    office = signed_in("admin").open_tab("/organize")
+    expect office.texts(css(".newcomers strong")) == ["Ed", "Flo"]
+    expect office.texts(css(".newcomers .written")) == ["Bo sent me.", "I'm Flo."]
+
+    tab = ed.open_tab("/")
+    tab.click("Take back my request")
+    tab.click("Ask for a place")
+    expect becomes_true(5s, () => office.texts(css(".newcomers strong")) == ["Flo", "Ed"])
   })
 }

@@ -2,7 +2,7 @@ import test_tabs { css }
 import server/scenarios { becomes_true, wait }
 import ./check_ins
 import ./circle
-import ./helpers { monday, seated, trio_with_promise, watched_promise }
+import ./helpers { monday, quartet, seated, trio_with_promise, watched_promise }
 import ./main { play }
 import ./promising
 
@@ -68,6 +68,21 @@ test "an inherited promise appears, without the note that was being typed to the
     bo.send(Server.circle.leave())
     expect becomes_true(5s, () => tab.is_visible("Looking after Cy"))
     expect tab.texts(css("#theirs .words")) == ["Swim"] and tab.value("Note") == ""
+  })
+}
+
+test "a leaver's note passes to the next watcher, and the promise still stands" {
+  play(() => {
+    (ann, bo, _, di) = quartet()
+    bo.send(Server.promising.make(monday(0), "Run twice"))
+    ann.send(Server.check_ins.write_note(watched_promise(ann), "Go on"))
+    ann.send(Server.circle.leave())
+
+    (watcher, author) = (di.open_tab("/"), bo.open_tab("/"))
+    expect watcher.texts(css("#theirs .notes b, #theirs .notes p")) == ["Ann", "Go on"]
+    expect watcher.is_visible("I've read it") and author.is_visible("Run twice")
+    expect not author.is_visible("Reword") and not author.is_visible("Withdraw")
+    expect not ann.open_tab("/").screen().contains("Go on")
   })
 }
 
