@@ -13,7 +13,7 @@ fn return_dates(now: Moment, zone: Str) -> List<Date> {
   claim every i in 0..8 { result[i].day_number() == first_day + 7 * (i + 1) }
 
   this_monday = weeks.containing(now, zone).monday
-  List.filled_by(8, i => this_monday.plus_days(7 * (i + 1)) else panic("it isn't the year 9999"))
+  List.filled_by(8, i => weeks.monday_after(this_monday, i + 1))
 }
 
 spec fn is_among_next_eight_mondays(date: Date, now: Moment, zone: Str) -> Bool {

@@ -1,7 +1,6 @@
 // A promise as the page shows it.
 import time { Date }
 import server/backend { User }
-import ./access
 import ./account { name_of }
 import ./promise { Action, Outcome, Promise, Words }
 import ./state { State }
@@ -26,9 +25,15 @@ pub fn subject_of(author: Str, saved: Promise) -> Subject {
   Subject { author, monday: saved.week.monday, words: saved.words, report: saved.report }
 }
 
-// Returns those of an author's promises that the user may read, oldest first.
-pub fn by_author(db: State, user: User, author: Str, now: Moment) -> List<Card> {
-  access.promises_of(db, user, author).map(saved => Card {
+// The promises are this author's, and come from `access.promises_of`.
+pub fn for_promises(
+  db: State,
+  user: User,
+  author: Str,
+  promises: [Promise],
+  now: Moment,
+) -> List<Card> {
+  promises.map(saved => Card {
     subject: subject_of(author, saved),
     timing: saved.week.timing(now),
     ends: saved.week.ends,

@@ -17,10 +17,10 @@ import ./home
 import ./people
 import ./promise { Outcome }
 import ./promising
-import ./recent_weeks { PastWeek }
 import ./reset
 import ./roles { Role }
 import ./time_zone
+import ./timeline { PastWeek }
 import ./waiting
 
 // ## Accounts

@@ -16,7 +16,7 @@ import ./journal
 import ./main { play }
 import ./promise { Words }
 import ./promising
-import ./recent_weeks { PastWeek }
+import ./timeline { PastWeek }
 import ./waiting
 
 with scenarios
@@ -195,7 +195,7 @@ fn compare_screens(cast: Cast, club: Club) {
     expect overview.watched.map(it => signs(it.recent.weeks))
       == watched.map(other => club.recent_weeks(person, other))
     expect overview.watched?.recent.streak == watched.map(other => club.streak(person, other))
-    expect overview.watched.map(it => it.recent.open_while_away.map(date => week_number(date)))
+    expect overview.watched.map(it => it.open_while_away.map(date => week_number(date)))
       == watched.map(other => club.open_while_away(other))
     expect shown(client.send(Server.journal.mine(none)).promises) == club.journal(person)
   }

@@ -1,48 +1,37 @@
 // Someone's own past promises, which stay theirs even if they leave the ring.
 import time { Date }
 import server/backend { Now, User }
-import ./attendance
 import ./cards { Card }
-import ./record { Entry, Record }
+import ./record { Record }
 import ./state { State }
-import ./weeks
+import ./timeline { PastWeek }
 
-// `record` and `entries` cover every promise, and `promises` has one page of them, newest first.
+// `record` and `weeks_away` cover all of their weeks, and `weeks` has the latest, oldest first.
+// `promises` is one page, newest first.
 pub data Journal {
-  first_monday: Date,
-  this_monday: Date,
+  has_promised: Bool,
   record: Record,
-  entries: List<Entry>,
   weeks_away: List<Date>,
+  weeks: List<PastWeek>,
   promises: List<Card>,
   has_older: Bool,
 }
 
+const most_weeks_shown = 12
 const page_size = 12
 
 export query mine(user: User, db: State, now: Now, before: Date?) -> Journal {
-  this_monday = weeks.containing(now, db.time_zone).monday
-  own = cards.by_author(db, user, user.id, now)
-  entries = own.map(card => Entry { monday: card.subject.monday, outcome: card.mark?.outcome })
-  weeks_away = attendance.weeks_away(db, user.id, now)
-  var promises = own.reversed()
+  past = timeline.of(db, user, user.id, now)
+  var promises = cards.for_promises(db, user, user.id, past.promises, now).reversed()
   if before is some(monday) { promises.retain(card => card.subject.monday < monday) }
   has_older = promises.size > page_size
   promises.truncate(page_size)
   Journal {
-    first_monday: first_week(db, user.id, entries.map(entry => entry.monday) + weeks_away, now),
-    this_monday,
-    record: record.sum_up(entries, weeks_away, this_monday),
-    entries,
-    weeks_away,
+    has_promised: not past.promises.is_empty(),
+    record: past.sum_up(),
+    weeks_away: past.weeks_away,
+    weeks: past.through_this_week(most_weeks_shown),
     promises,
     has_older,
   }
-}
-
-// Their first admission may not have been saved, but it came before any promise or week away.
-pub fn first_week(db: State, member: Str, known_weeks: [Date], now: Moment) -> Date {
-  admitted = min(db.first_admitted.get(member) else now, now)
-  monday = weeks.containing(admitted, db.time_zone).monday
-  min(known_weeks.min() else monday, monday)
 }

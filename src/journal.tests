@@ -66,12 +66,6 @@ test "a journal's weeks begin at its owner's first admission, even if they promi
   })
 }
 
-test "if an earlier release admitted its owner, a journal begins with what's known of them" {
-  now = monday(5).start_of_day()
-  expect first_week(State {}, "ann", [monday(3), monday(2)], now) == monday(2)
-  expect first_week(State {}, "ann", [monday(6)], now) == monday(5)
-}
-
 test "a streak lasts through the weeks that were mostly a break" {
   (hour, away, streaks) = each<(Int, Str, Str)>(
     (60, "Mar 22, Mar 29", "4 weeks, 4 weeks"),  // noon on Wednesday

@@ -89,8 +89,8 @@ fn overviews_agree(first: State, second: State, user: User, now: Now) -> ProofOn
   proved require look_alike(first, second, user.id)
   claim result
 
-  proof cards_agree(first, second, user, user.id, now)
-  proof if first.ring.watched_by(user.id) is some(id) { cards_agree(first, second, user, id, now) }
+  proof promises_agree(first, second, user, user.id)
+  proof if first.ring.watched_by(user.id) is some(id) { promises_agree(first, second, user, id) }
   prove every monday: Date {
     first.promises.has((user.id, monday)) == second.promises.has((user.id, monday))
   } by {
@@ -110,7 +110,7 @@ fn journals_agree(
   proved require look_alike(first, second, user.id)
   claim result
 
-  proof cards_agree(first, second, user, user.id, now)
+  proof promises_agree(first, second, user, user.id)
   replies_agree(first, second, db => journal.mine(user, db, now, before))
 }
 
@@ -120,16 +120,6 @@ proof fn own_rows_agree(first: State, second: State, user_id: Text, key: Promise
   claim identical(first.promise_at(key), second.promise_at(key))
   claim identical(visible_promise(first, user_id, key), first.promise_at(key))
   claim identical(visible_promise(second, user_id, key), second.promise_at(key))
-}
-
-proof fn cards_agree(first: State, second: State, user: User, author: Text, now: Moment) {
-  require look_alike(first, second, user.id)
-  claim if cards.by_author(first, user, author, now) returns in_first
-      and cards.by_author(second, user, author, now) returns in_second {
-    identical(in_first, in_second)
-  }
-
-  promises_agree(first, second, user, author)
 }
 
 proof fn promises_agree(first: State, second: State, user: User, author: Text) {

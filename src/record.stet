@@ -1,6 +1,7 @@
 // The figures that sum up how someone's promises have gone.
 import time { Date }
 import ./promise { Outcome }
+import ./weeks
 
 // A week in which they made a promise. Its outcome is none until it's marked.
 pub data Entry { monday: Date, outcome: Outcome? }
@@ -34,6 +35,6 @@ pub fn sum_up(entries: [Entry], weeks_away: [Date], this_monday: Date) -> Record
 }
 
 fn skips_a_week(earlier: Date, later: Date, weeks_away: [Date]) -> Bool {
-  weeks_between = (later.day_number() - earlier.day_number()) / 7 - 1
+  weeks_between = weeks.count_from(earlier, later) - 1
   weeks_between > weeks_away.count(monday => earlier < monday < later)
 }

@@ -43,3 +43,13 @@ pub fn this_and_next(now: Moment, zone_name: Str) -> List<Week> {
   this_week = containing(now, zone_name)
   [this_week, containing(this_week.ends, zone_name)]
 }
+
+// From one Monday to the next is one week.
+pub fn count_from(earlier: time.Date, later: time.Date) -> Int {
+  (later.day_number() - earlier.day_number()) / 7
+}
+
+// A count below zero goes back.
+pub fn monday_after(monday: time.Date, count: Int) -> time.Date {
+  monday.plus_days(7 * count) else panic("it isn't the year 9999")
+}

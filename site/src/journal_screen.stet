@@ -4,7 +4,7 @@ import time { Date }
 import ../../src/journal { Journal }
 import ./promise_card { PromiseCard }
 import ./shell { Shell }
-import ./week_strip { WeekStrip }
+import ./week_strip { OwnWeeks }
 
 view JournalScreen(before: Date? = none) at "/journal" in Shell {
   live mine = await Server.journal.mine(before)
@@ -15,12 +15,12 @@ view JournalScreen(before: Date? = none) at "/journal" in Shell {
       <h1>"Your journal"</h1><p>"Every promise you've made. Only you see this page."</p>
     </hgroup>
   </header>
-  if @mine.entries.is_empty() {
+  if not @mine.has_promised {
     <p class="empty">"Your journal begins with your first promise."</p>
-    if not @mine.weeks_away.is_empty() { <WeekStrip mine={@mine}/> }
+    if not @mine.weeks_away.is_empty() { <OwnWeeks weeks={@mine.weeks}/> }
   } else {
     <Figures mine={@mine}/>
-    <WeekStrip mine={@mine}/>
+    <OwnWeeks weeks={@mine.weeks}/>
     <div class="journal">
       for card in @mine.promises key card.subject.monday { <PromiseCard card={card}/> }
     </div>

@@ -30,7 +30,7 @@ pub view WatchedPromises(watched: Watched) {
 
   for card in open_first key card.subject.monday {
     <PromiseCard card={card}>
-      if watched.recent.open_while_away.has(card.subject.monday) {
+      if watched.open_while_away.has(card.subject.monday) {
         <p class="alert">"{watched.name} was away for most of that week."</p>
       }
       if card.mark is none { <WatcherButtons card={card} name={watched.name}/> }

@@ -2,11 +2,8 @@
 import icons { Icon }
 import locale
 import time { Date }
-import ../../src/journal { Journal }
 import ../../src/recent_weeks { RecentWeeks }
-import ../../src/record { Entry }
-
-const most_weeks_shown = 12
+import ../../src/timeline { PastWeek }
 
 // To a watcher, a blank week may have had a promise that someone else marked.
 table Bead | own_label: Str   | watcher_label: Str {
@@ -17,8 +14,8 @@ table Bead | own_label: Str   | watcher_label: Str {
   blank    | "no promise"     | "nothing to show"
 }
 
-fn bead_for(entry: Entry?, is_away: Bool) -> Bead {
-  promised = entry else return if is_away { :away } else { :blank }
+fn bead_for(week: PastWeek) -> Bead {
+  promised = week.entry else return if week.is_away { :away } else { :blank }
   match promised.outcome {
     some(:kept) => :kept
     some(:missed) => :missed
@@ -26,22 +23,17 @@ fn bead_for(entry: Entry?, is_away: Bool) -> Bead {
   }
 }
 
-pub view WeekStrip(mine: Journal) {
-  weeks_since_joining = (mine.this_monday.day_number() - mine.first_monday.day_number()) / 7
-  weeks_shown = min(weeks_since_joining + 1, most_weeks_shown)
-
+pub view OwnWeeks(weeks: List<PastWeek>) {
   <ol aria-label="Recent weeks">
-    for place in 1..=weeks_shown {
-      monday = mine.this_monday.plus_days(7 * (place - weeks_shown)) else continue
-      entry = mine.entries.first_where(it => it.monday == monday)
-      bead = bead_for(entry, mine.weeks_away.has(monday))
-      <Week monday={monday} bead={bead} label={bead.own_label}/>
+    for week in weeks key week.monday {
+      bead = bead_for(week)
+      <Week monday={week.monday} bead={bead} label={bead.own_label}/>
     }
   </ol>
 }
 
 pub view WatchedWeeks(name: Str, recent: RecentWeeks) {
-  beads = recent.weeks.map(week => bead_for(week.entry, week.is_away))
+  beads = recent.weeks.map(week => bead_for(week))
   kept = beads.count(bead => bead is :kept)
   marked = beads.count(bead => bead is :kept | :missed)
 
