@@ -1,10 +1,75 @@
-// How a saved promise may change. `State.rules` asks each of these about every change that's saved.
-// They're written apart from `Promise.refusal`, so that a slip in one is caught by the other.
+// How a saved promise may change. These are part of `State.rules`. They're written apart from
+// `Promise.refusal`, so that a slip in one is caught by the other.
 import server/private_rows { Private }
 import server/saved_state { Tx }
 import ./promise { Note, Promise }
 import ./ring { Ring }
 import ./state { PromiseKey, State }
+
+pub fn check(before: State, after: State, edit tx: Tx) {
+  var kept = tx.keeps_rule(
+    "a promise belongs to its author",
+    after.promises.all_changes(
+      before.promises,
+      (key, _, row) => row is none or row?.owner == key.0,
+    ),
+  )
+  proved require kept
+
+  kept = tx.keeps_rule(
+    "only a member who is present makes a promise",
+    every_change(before, after, tx, it => it.is_made_by_member(before.ring)),
+  )
+  proved require kept
+
+  kept = tx.keeps_rule(
+    "no promise is made for a week that's over",
+    every_change(before, after, tx, it => it.is_made_in_time()),
+  )
+  proved require kept
+
+  kept = tx.keeps_rule(
+    "only its author writes a promise",
+    every_change(before, after, tx, it => it.only_author_writes()),
+  )
+  proved require kept
+
+  kept = tx.keeps_rule(
+    "a promise stands once it's witnessed or due",
+    every_change(before, after, tx, it => it.stands_once_witnessed()),
+  )
+  proved require kept
+
+  kept = tx.keeps_rule(
+    "only the current watcher marks a promise",
+    every_change(before, after, tx, it => it.only_watcher_marks()),
+  )
+  proved require kept
+
+  kept = tx.keeps_rule(
+    "a promise isn't marked early",
+    every_change(before, after, tx, it => it.is_not_marked_early()),
+  )
+  proved require kept
+
+  kept = tx.keeps_rule(
+    "a marked promise never changes",
+    every_change(before, after, tx, it => it.was_open()),
+  )
+  proved require kept
+
+  kept = tx.keeps_rule(
+    "a note is its writer's own, and stays",
+    every_change(before, after, tx, it => it.only_adds_own_notes()),
+  )
+  proved require kept
+
+  kept = tx.keeps_rule(
+    "nobody adds more than fifty notes to a promise",
+    every_change(before, after, tx, it => it.has_room_for_notes()),
+  )
+  proved require kept
+}
 
 // One promise's change. `before` is none if it's being made, and `after` if it's being withdrawn.
 pub type Change {
@@ -66,41 +131,41 @@ pub fn is_under_own_key(key: PromiseKey, row: Private<Promise>?) -> Bool {
 }
 
 // `ring` is the ring as this change found it.
-pub fn Change.is_made_by_member(self, ring: Ring) -> Bool {
+fn Change.is_made_by_member(self, ring: Ring) -> Bool {
   @before is not none or ring.is_present(@author)
 }
 
-pub fn Change.is_made_in_time(self) -> Bool {
+fn Change.is_made_in_time(self) -> Bool {
   made = @after else return true
   @before is not none or @now < made.week.ends
 }
 
-pub fn Change.only_author_writes(self) -> Bool {
+fn Change.only_author_writes(self) -> Bool {
   @user_id == @author or (@before?.words == @after?.words and @before?.report == @after?.report)
 }
 
-pub fn Change.stands_once_witnessed(self) -> Bool {
+fn Change.stands_once_witnessed(self) -> Bool {
   was = @before else return true
   if @after is some(changed) and changed.week != was.week { return false }
   @after?.words == was.words
     or (@now < was.week.ends and was.notes.all(note => note.writer == @author))
 }
 
-pub fn Change.only_watcher_marks(self) -> Bool {
+fn Change.only_watcher_marks(self) -> Bool {
   mark = @after?.mark else return true
   @watcher == @user_id and @author != @user_id and mark.watcher == @user_id
 }
 
-pub fn Change.is_not_marked_early(self) -> Bool {
+fn Change.is_not_marked_early(self) -> Bool {
   changed = @after else return true
   mark = changed.mark else return true
   @now >= changed.week.ends
     or (@now >= changed.week.starts and (mark.outcome is :kept or changed.report == :missed))
 }
 
-pub fn Change.was_open(self) -> Bool { @before?.mark is none }
+fn Change.was_open(self) -> Bool { @before?.mark is none }
 
-pub fn Change.only_adds_own_notes(self) -> Bool {
+fn Change.only_adds_own_notes(self) -> Bool {
   notes = @after?.notes else return true
   earlier = @before?.notes else List<Note>()
   is_reader = @user_id == @author or @watcher == @user_id
@@ -109,7 +174,7 @@ pub fn Change.only_adds_own_notes(self) -> Bool {
     and notes[earlier.size..].all(note => is_reader and note.writer == @user_id)
 }
 
-pub fn Change.has_room_for_notes(self) -> Bool {
+fn Change.has_room_for_notes(self) -> Bool {
   notes = @after?.notes else return true
   notes.size == (@before?.notes.size else 0) or notes.count(note => note.writer == @user_id) <= 50
 }

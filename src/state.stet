@@ -6,13 +6,15 @@ import server/private_rows { Private }
 import server/saved_state
 import server/store
 import ./attendance
+import ./break_rules
+import ./clock_rules
 import ./letters
+import ./people_rules
 import ./promise { Promise }
-import ./promise_rules { every_change, is_under_own_key }
+import ./promise_rules { is_under_own_key }
 import ./ring { Ring }
 import ./ring_rules
 import ./roles { Role }
-import ./weeks
 
 // A form shows the message that follows each `where`.
 pub type UserName = Text
@@ -72,165 +74,34 @@ pub State is saved_state.Stored {
   // This runs after every change, whichever mutation, job or sign-up made it. If a rule is broken,
   // nothing is saved.
   fn rules(before: State, after: State, edit tx: saved_state.Tx) {
+    // A new field won't compile until it's listed here, so give it its rules, if it needs any.
     State {
-      names,
-      requests,
-      ring,
-      time_zone,
-      promises,
-      goals,
-      unsubscribed,
+      names: _,
+      requests: _,
+      ring: _,
+      time_zone: _,
+      promises: _,
+      goals: _,
+      unsubscribed: _,
       greeted_monday: _,
       first_admitted: _,
       past_breaks: _,
     } = after
 
+    // Each of these lists its rules by name. `keeps_rule` tests one on every change, and the
+    // `proved require` after it has `stet prove` show that no change can break it. They test the
+    // user for themselves, and don't ask access.stet, so that a slip there is caught here.
     is_organizer = tx.role >= Role.organizer.rank()
+    people_rules.check(before, after, is_organizer, edit tx)
+    ring_rules.check(before, after, is_organizer, edit tx)
+    clock_rules.check(before, after, edit tx)
+    break_rules.check(before.ring, after.ring, after.time_zone, edit tx)
+    promise_rules.check(before, after, edit tx)
 
-    // These are the rules about people and settings.
-    may_name = is_organizer or names.all_changes(before.names, (id, _, _) => id == tx.user_id)
-    kept_names = tx.keeps_rule("only an organizer can set someone else's name", may_name)
-    proved require kept_names
-
-    may_set_zone = is_organizer or time_zone == before.time_zone
-    kept_zone = tx.keeps_rule("only an organizer sets the time zone", may_set_zone)
-    proved require kept_zone
-
-    only_own_goal = goals.all_changes(
-      before.goals,
-      (id, _, row) => id == tx.user_id and (row is none or row?.owner == id),
-    )
-    kept_goals = tx.keeps_rule("only you can set your goal", only_own_goal)
-    proved require kept_goals
-
-    only_own_email = unsubscribed.all_changes(before.unsubscribed, (id, _, _) => id == tx.user_id)
-    kept_email = tx.keeps_rule("only you can turn your emails on or off", only_own_email)
-    proved require kept_email
-
-    only_own_request = requests.all_changes(before.requests, (id, _, request) => {
-      id == tx.user_id or (is_organizer and request is none)
-    })
-
-    kept_requests = tx.keeps_rule("nobody asks for a place in another's name", only_own_request)
-    proved require kept_requests
-
-    // These are the rules about the ring.
-    was_admitted = ring_rules.every_newcomer(before.ring, ring, id => {
-      is_organizer and before.requests.has(id)
-    })
-
-    kept_admission = tx.keeps_rule("a newcomer has asked, and an organizer agreed", was_admitted)
-    proved require kept_admission
-
-    is_well_placed = ring_rules.splits_quietest_link(before.ring, ring)
-    kept_placement = tx.keeps_rule("a newcomer goes into the quietest link", is_well_placed)
-    proved require kept_placement
-
-    may_leave = ring_rules.every_leaver(before.ring, ring, id => id == tx.user_id or is_organizer)
-    kept_leaving = tx.keeps_rule("only an organizer can remove someone else", may_leave)
-    proved require kept_leaving
-
-    is_in_order = ring_rules.is_not_reordered(before.ring, ring)
-    kept_order = tx.keeps_rule("a watcher changes only as people come and go", is_in_order)
-    proved require kept_order
-
-    is_seated_alike = ring_rules.keeps_seating_order(before.ring, ring)
-    kept_seating = tx.keeps_rule("those who stay keep their order", is_seated_alike)
-    proved require kept_seating
-
-    is_own_link = ring_rules.only_watcher_checks_in(before.ring, ring, tx.user_id, member => {
-      promise_rules.has_check_in(before, after, member)
-    })
-
-    kept_check_ins = tx.keeps_rule("only a link's watcher checks in on it", is_own_link)
-    proved require kept_check_ins
-
-    start_now = ring_rules.clocks_start_now(before.ring, ring, tx.now)
-    kept_clocks = tx.keeps_rule("a link's clock starts at the present moment", start_now)
-    proved require kept_clocks
-
-    waits_go_on = ring_rules.only_check_in_ends_wait(
-      before.ring,
-      ring,
-      tx.user_id,
-      tx.now,
-      member => { promise_rules.has_check_in(before, after, member) },
-    )
-
-    kept_waits = tx.keeps_rule("only a check-in ends someone's wait", waits_go_on)
-    proved require kept_waits
-
-    is_inherited = ring_rules.heir_inherits_wait(before.ring, ring)
-    kept_inheritance = tx.keeps_rule("a link that closes up counts the whole wait", is_inherited)
-    proved require kept_inheritance
-
-    is_counted = every_change(before, after, tx, change => change.counts_as_check_in(ring))
-    kept_counting = tx.keeps_rule("a watcher's note or mark restarts their clock", is_counted)
-    proved require kept_counting
-
-    // These are the rules about breaks.
-    is_own_break = ring_rules.only_member_plans_break(before.ring, ring, tx.user_id)
-    kept_breaks = tx.keeps_rule("only you start your break or choose its date", is_own_break)
-    proved require kept_breaks
-
-    this_monday = weeks.containing(tx.now, time_zone).monday
-    is_well_dated = ring_rules.breaks_have_right_dates(before.ring, ring, tx.now, this_monday)
-    kept_dates = tx.keeps_rule("a break runs from now to one of eight Mondays", is_well_dated)
-    proved require kept_dates
-
-    may_return = ring_rules.only_member_returns_early(before.ring, ring, tx.user_id, this_monday)
-    kept_returns = tx.keeps_rule("only you bring yourself back early", may_return)
-    proved require kept_returns
-
-    is_resumed = ring_rules.returner_resumes_wait(before.ring, ring, tx.now)
-    kept_resuming = tx.keeps_rule("a returner's clock leaves out their break", is_resumed)
-    proved require kept_resuming
-
-    // These are the rules about promises. The first says that no change trips `invariants`.
+    // No change trips `invariants`.
     if not tx.skips_proof {
       proved require if before.is_valid() { after.is_valid() }
     }
-
-    is_authors =
-      promises.all_changes(before.promises, (key, _, row) => row is none or row?.owner == key.0)
-    kept_owner = tx.keeps_rule("a promise belongs to its author", is_authors)
-    proved require kept_owner
-
-    by_member = every_change(before, after, tx, change => change.is_made_by_member(before.ring))
-    kept_member = tx.keeps_rule("only a member who is present makes a promise", by_member)
-    proved require kept_member
-
-    is_not_late = every_change(before, after, tx, change => change.is_made_in_time())
-    kept_week = tx.keeps_rule("no promise is made for a week that's over", is_not_late)
-    proved require kept_week
-
-    by_author = every_change(before, after, tx, change => change.only_author_writes())
-    kept_author = tx.keeps_rule("only its author writes a promise", by_author)
-    proved require kept_author
-
-    stands = every_change(before, after, tx, change => change.stands_once_witnessed())
-    kept_words = tx.keeps_rule("a promise stands once it's witnessed or due", stands)
-    proved require kept_words
-
-    by_watcher = every_change(before, after, tx, change => change.only_watcher_marks())
-    kept_watcher = tx.keeps_rule("only the current watcher marks a promise", by_watcher)
-    proved require kept_watcher
-
-    is_in_time = every_change(before, after, tx, change => change.is_not_marked_early())
-    kept_timing = tx.keeps_rule("a promise isn't marked early", is_in_time)
-    proved require kept_timing
-
-    was_open = every_change(before, after, tx, change => change.was_open())
-    kept_marks = tx.keeps_rule("a marked promise never changes", was_open)
-    proved require kept_marks
-
-    own_notes = every_change(before, after, tx, change => change.only_adds_own_notes())
-    kept_notes = tx.keeps_rule("a note is its writer's own, and stays", own_notes)
-    proved require kept_notes
-
-    has_room = every_change(before, after, tx, change => change.has_room_for_notes())
-    kept_limit = tx.keeps_rule("nobody adds more than fifty notes to a promise", has_room)
-    proved require kept_limit
   }
 
   // This runs after every change too, and at a start on any rows that another release has saved.
