@@ -22,12 +22,6 @@ pub fn check(before: State, after: State, is_organizer: Bool, edit tx: Tx) {
   )
   proved require kept
 
-  kept = tx.keeps_rule(
-    "a watcher changes only as people come and go",
-    is_not_reordered(before.ring, after.ring),
-  )
-  proved require kept
-
   kept =
     tx.keeps_rule("those who stay keep their order", keeps_seating_order(before.ring, after.ring))
   proved require kept
@@ -50,16 +44,7 @@ fn splits_quietest_link(before: Ring, after: Ring) -> Bool {
 }
 
 // Whoever could reorder the ring could make themselves anyone's watcher, and read their promises.
-fn is_not_reordered(before: Ring, after: Ring) -> Bool {
-  after.seats.all(seat => {
-    was = before.watcher_of(seat.member) else return true
-    watcher = after.watcher_of(seat.member) else return true
-    watcher == was or not after.is_present(was) or not before.is_present(watcher)
-  })
-}
-
-// That leaves open who inherits if several leave in one change, and which link wins a tie. This
-// settles both.
+// The order also settles who inherits if several leave in one change, and which link wins a tie.
 fn keeps_seating_order(before: Ring, after: Ring) -> Bool {
   claim result == after.is_in_same_order(before)
 
@@ -71,4 +56,13 @@ fn keeps_seating_order(before: Ring, after: Ring) -> Bool {
   }
 
   true
+}
+
+// This needs no rule of its own, since it follows from the order.
+pub proof fn a_watcher_changes_only_as_people_come_and_go(before: Ring, after: Ring, member: Text) {
+  require keeps_seating_order(before, after)
+
+  claim if before.watcher_of(member) is some(was) and after.watcher_of(member) is some(watcher) {
+    watcher == was or not after.is_present(was) or not before.is_present(watcher)
+  }
 }

@@ -87,8 +87,7 @@ test "only an organizer can remove someone else" {
 }
 
 test "a watcher changes only as people come and go" {
-  rule = "a watcher changes only as people come and go"
-  expect rule_broken_by_seating("ann", organizer, "ann cy bo") == rule
+  expect rule_broken_by_seating("ann", organizer, "ann cy bo") == "those who stay keep their order"
 }
 
 test "those who stay keep their order" {
