@@ -7,13 +7,17 @@ import time { Date }
 
 pub data Break { since: Moment, back_on: Date }
 
-// `quiet_since` belongs to the link that leads to this member. It's when their watcher last checked
-// in, or when an admission made that link. An admission is no check-in, so `set_aside` keeps the
-// clock that it replaced until there is one.
+// A seat tells two times apart:
+// - `quiet_since` is the *clock* of the link that leads to this member. The page shows it, and the
+//   next newcomer goes where it's oldest.
+// - `waiting_since()` is the member's own *wait*, since their last check-in or else their
+//   admission. Each break that has ended since then has moved it later by its own length.
+//
+// They're the same until a newcomer becomes this member's watcher. That restarts the clock but is
+// no check-in, so `set_aside` holds the wait meanwhile. It's none again once there is a check-in,
+// or the clock goes back to showing the whole wait, as it does if the newcomer leaves.
 pub data Seat { member: Text, quiet_since: Moment, set_aside: Moment? = none, away: Break? = none }
 
-// When anyone last checked in on this member, or else when they were admitted. Each break that has
-// ended since then has moved it later by its own length.
 pub fn Seat.waiting_since(self) -> Moment { @set_aside else @quiet_since }
 
 pub data Ring { seats: List<Seat> = [] } where has_no_repeats(@seats)

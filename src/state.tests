@@ -143,7 +143,7 @@ test "a watcher's note or mark restarts their clock" {
 }
 
 test "a check-in sets the clock to the present moment" {
-  rule = "a link's clock starts at the present moment"
+  rule = "only a link's watcher checks in on it"
   wrong = each(Moment.epoch() - 1h, later - 1ms, later + 1ms)
   expect rule_broken_by_check_in("ann", noted_by("ann"), wrong) == rule
 }
@@ -151,8 +151,8 @@ test "a check-in sets the clock to the present moment" {
 test "an admission starts the newcomer's two clocks, and no other" {
   expect rule_broken_by("olive", organizer, later, current => admit_di(edit current)) is none
   (member, wrong, rule) = each(
-    ("di", later + 1h, "a link's clock starts at the present moment"),
-    ("ann", Moment.epoch(), "a link's clock starts at the present moment"),
+    ("di", later + 1h, "a newcomer's two links start at their admission"),
+    ("ann", Moment.epoch(), "a newcomer's two links start at their admission"),
     ("bo", later, "only a link's watcher checks in on it"),
   )
 
