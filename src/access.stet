@@ -82,20 +82,14 @@ pub proof fn no_third_person_reads_a_promise(
   claim if other != key.0 and other != reader { visible_promise(db, other, key) is none }
 }
 
-pub proof fn a_break_is_private(db: State, away: Text, other: Text, monday: Date) {
-  require db.ring.break_of(away) is not none and other != away
+// Someone who is absent may be away, waiting or outside the ring.
+pub proof fn absence_is_private(db: State, absent: Text, other: Text, monday: Date) {
+  require not db.ring.is_present(absent) and other != absent
 
-  claim visible_promise(db, other, (away, monday)) is none
-  claim visible_promise(db, away, (other, monday)) is none
-  claim if db.goals.row(away)?.owner == away { visible_goal(db, other, away) is none }
-  claim if db.goals.row(other)?.owner == other { visible_goal(db, away, other) is none }
-}
-
-pub proof fn what_a_leaver_left_is_private(db: State, leaver: Text, other: Text, monday: Date) {
-  require not db.ring.has(leaver) and other != leaver
-
-  claim visible_promise(db, other, (leaver, monday)) is none
-  claim if db.goals.row(leaver)?.owner == leaver { visible_goal(db, other, leaver) is none }
+  claim visible_promise(db, other, (absent, monday)) is none
+  claim visible_promise(db, absent, (other, monday)) is none
+  claim if db.goals.row(absent)?.owner == absent { visible_goal(db, other, absent) is none }
+  claim if db.goals.row(other)?.owner == other { visible_goal(db, absent, other) is none }
 }
 
 pub proof fn no_open_promise_goes_unseen(db: State, key: PromiseKey, other: Text) {
