@@ -1,27 +1,75 @@
-// Who may see and do what. Queries and mutations get their rows from these functions, and don't
-// test the user themselves.
+// Who may see and do what. Queries and mutations ask these functions, and don't test the user
+// themselves. `promise_for` asks `Promise.refusal` what a promise allows at the moment.
 import calls
+import json { Json }
 import time { Date }
-import server/backend { User }
+import server/backend { Staff, User }
+import server/members { Member }
 import server/private_rows { Private }
 import ./promise { Action, Promise }
 import ./ring { Ring }
 import ./roles { Role }
 import ./state { Goal, PromiseKey, State }
 
-pub type Standing = outside | waiting | seated | away(back_on: Date)
+// ## Roles
 
-pub fn standing(db: State, user: User) -> Standing {
-  if db.ring.break_of(user.id) is some(away) { return :away(away.back_on) }
-  if db.ring.has(user.id) { return :seated }
-  if db.requests.has(user.id) { :waiting } else { :outside }
+pub fn is_organizer(user: User) -> Bool { roles.is_at_least(user.role, :organizer) }
+
+pub fn is_admin(user: User) -> Bool { roles.is_at_least(user.role, :admin) }
+
+pub fn check_may_give_roles(staff: Staff) {
+  if not roles.is_at_least(staff.role, :admin) {
+    fail calls.forbidden("You aren't allowed to do that.")
+  }
 }
 
-pub fn is_organizer(user: User) -> Bool { user.role >= Role.organizer.rank() }
+// This is for the page's menus. server/members refuses the change itself, by the same rule.
+pub fn may_change_account(staff: Staff, account: Member) -> Bool {
+  if account.role != staff.role { return account.role < staff.role }
+  roles.is_at_least(staff.role, :admin) and account.id != staff.id
+}
 
 // Only organizers are told that anyone is waiting.
 pub fn waiting_count(db: State, user: User) -> Int {
   if is_organizer(user) { db.requests.size() } else { 0 }
+}
+
+// ## Places in the ring
+
+// The last two are in the ring.
+pub type Standing = outside | waiting | present | away(back_on: Date)
+
+// Replies have always called it "seated", and a script or an open page may rely on that.
+pub Standing is Json { present as "seated" }
+
+pub fn standing(db: State, user_id: Str) -> Standing {
+  at = db.ring.position(user_id)
+    else return if db.requests.has(user_id) { :waiting } else { :outside }
+  if db.ring.seats[at].away is some(away) { :away(away.back_on) } else { :present }
+}
+
+// What only someone with the right standing may do. To `change_break` is to move its date or end
+// it.
+pub type Move = ask | take_back | leave | start_break | change_break | make_promise
+
+pub fn check_may(db: State, user_id: Str, move: Move) {
+  match (move, standing(db, user_id)) {
+    (:ask | :take_back, :outside | :waiting) => {}
+    (:ask, _) => fail calls.invalid("You're already in the ring.")
+    (:take_back, _) =>
+      fail calls.invalid("You've already been admitted. You can leave from the ring's page.")
+
+    (:leave, :present | :away(_)) | (:start_break, :present) => {}
+    (:start_break, :away(_)) => fail calls.invalid("You're already on a break.")
+    (:leave | :start_break, _) => fail calls.invalid("You're no longer in the ring.")
+
+    (:change_break, :away(_)) => {}
+    (:change_break, _) => fail calls.invalid("You're no longer on a break.")
+
+    (:make_promise, :present) => {}
+    (:make_promise, :away(_)) => fail calls.forbidden("You can't do that while you're on a break.")
+    (:make_promise, _) => fail calls.forbidden("You need to be in the ring to do that.")
+  }
 }
 
 // Only its members and the organizers may see who is in the ring.
@@ -33,19 +81,6 @@ pub fn whole_ring(db: State, user: User) -> Ring {
   }
 
   db.ring
-}
-
-pub fn check_is_seated(db: State, user: User) {
-  if not db.ring.has(user.id) {
-    fail calls.forbidden("You need to be in the ring to do that.")
-  }
-}
-
-pub fn check_is_present(db: State, user: User) {
-  check_is_seated(db, user)
-  if not db.ring.is_present(user.id) {
-    fail calls.forbidden("You can't do that while you're on a break.")
-  }
 }
 
 // ## Promises and goals

@@ -3,12 +3,13 @@ import server/scenarios { anonymous }
 import server/two_worlds
 import ./breaks
 import ./helpers {
-  asking, demonstrate_writes, invited, joined, monday, own_promise, seated, signed_in, trio,
-  watched_promise,
+  Exit, asking, demonstrate_writes, depart, invited, joined, monday, own_promise, seated, signed_in,
+  trio, watched_promise,
 }
 import ./main { play }
 import ./people
 import ./promising
+import ./circle
 import ./goals
 import ./waiting
 import ./check_ins
@@ -99,4 +100,50 @@ fn set_up_users(name: Str) -> Customer {
     refused: [(signed_out, "/_calls/account/me"), (clerk, only_for_admins)],
     leavers: [(leaver, admin.new_call(Server.people.set_disabled(leaver_id, true)))],
   }
+}
+
+// Makes the call as a new member who has taken that exit, and returns its refusal, or "" if it's
+// carried out.
+fn refusal_for(move: Move, exit: Exit, is_waiting: Bool = false) -> Text {
+  name = "{move.name}-{exit.name}-{is_waiting}"
+  user = seated(name)
+  depart(name, exit)
+  if is_waiting { user.send(Server.waiting.ask("")) }
+  reply = match move {
+    :ask => user.post_call(Server.waiting.ask(""))
+    :take_back => user.post_call(Server.waiting.take_back())
+    :leave => user.post_call(Server.circle.leave())
+    :start_break => user.post_call(Server.breaks.start(monday(1)))
+    :change_break => user.post_call(Server.breaks.come_back())
+    :make_promise => user.post_call(Server.promising.make(monday(0), "Run"))
+  }
+
+  if reply.status() == 200 { "" } else { "{reply.text_at("kind")}: {reply.text_at("message")}" }
+}
+
+test "each move is refused to just those whose standing rules it out" with scenarios {
+  in_ring = "invalid: You're already in the ring."
+  admitted = "invalid: You've already been admitted. You can leave from the ring's page."
+  gone = "invalid: You're no longer in the ring."
+  not_away = "invalid: You're no longer on a break."
+  (move, if_out, if_present, if_away) = each<(Move, Str, Str, Str)>(
+    (:ask, "", in_ring, in_ring),
+    (:take_back, "", admitted, admitted),
+    (:leave, gone, "", ""),
+    (:start_break, gone, "", "invalid: You're already on a break."),
+    (:change_break, not_away, not_away, ""),
+    (
+      :make_promise,
+      "forbidden: You need to be in the ring to do that.",
+      "",
+      "forbidden: You can't do that while you're on a break.",
+    ),
+  )
+
+  play(() => {
+    expect refusal_for(move, :leaves) == if_out
+    expect refusal_for(move, :leaves, is_waiting: true) == if_out
+    expect refusal_for(move, :stays) == if_present
+    expect refusal_for(move, :takes_break) == if_away
+  })
 }

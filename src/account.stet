@@ -4,7 +4,6 @@ import server/backend { Now, Password, Session, User }
 import ../share/joining { anyone_may_join }
 import ./access
 import ./account_mail
-import ./roles { Role }
 import ./state { database, State }
 
 pub type UserName = state.UserName
@@ -21,13 +20,13 @@ pub data Me { name: UserName, standing: Standing, is_organizer: Bool, waiting_co
 export query me(user: User, db: State) -> Me {
   Me {
     name: own_name(db, user),
-    standing: access.standing(db, user),
+    standing: access.standing(db, user.id),
     is_organizer: access.is_organizer(user),
     waiting_count: access.waiting_count(db, user),
   }
 }
 
-export query is_admin(user: User) -> Bool { user.role >= Role.admin.rank() }
+export query is_admin(user: User) -> Bool { access.is_admin(user) }
 
 export mutation rename(user: User, edit db: State, change: Edit<UserName>) -> UserName {
   name = change.over(own_name(db, user))

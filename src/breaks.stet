@@ -2,6 +2,7 @@
 import calls { Edit }
 import time { Date }
 import server/backend { Now, Tx, User }
+import ./access
 import ./state { State }
 import ./weeks
 
@@ -37,8 +38,7 @@ export mutation start(edit db: State, edit tx: Tx, back_on: Date) {
   claim succeeds == ((old db).ring.is_present(tx.user_id) and is_valid_date)
   claim if succeeds { db.ring.break_of(tx.user_id)?.back_on == back_on }
 
-  if not db.ring.has(tx.user_id) { fail calls.invalid("You're no longer in the ring.") }
-  if not db.ring.is_present(tx.user_id) { fail calls.invalid("You're already on a break.") }
+  access.check_may(db, tx.user_id, :start_break)
   check_return_date(back_on, tx.now, db.time_zone)
   db.ring.set_away(tx.user_id, back_on, tx.now)
 }
@@ -56,7 +56,8 @@ export mutation change_date(edit db: State, edit tx: Tx, change: Edit<Date>) -> 
 
   claim if succeeds { db.ring.break_of(tx.user_id)?.back_on == result }
 
-  away = db.ring.break_of(tx.user_id) else fail calls.invalid(not_away)
+  access.check_may(db, tx.user_id, :change_break)
+  away = db.ring.break_of(tx.user_id) else never
   back_on = change.over(away.back_on)
   check_return_date(back_on, tx.now, db.time_zone)
   db.ring.set_away(tx.user_id, back_on, tx.now)
@@ -67,7 +68,7 @@ export mutation come_back(edit db: State, edit tx: Tx) {
   claim succeeds == ((old db).ring.break_of(tx.user_id) is not none)
   claim if succeeds { db.ring.is_present(tx.user_id) }
 
-  if db.ring.break_of(tx.user_id) is none { fail calls.invalid(not_away) }
+  access.check_may(db, tx.user_id, :change_break)
   db.ring.bring_back(tx.now, (member, _) => member == tx.user_id)
 }
 
@@ -82,5 +83,3 @@ pub fn end_those_due(edit db: State, now: Moment) {
   this_monday = weeks.containing(now, db.time_zone).monday
   db.ring.bring_back(now, (_, away) => away.back_on <= this_monday)
 }
-
-const not_away = "You're no longer on a break."

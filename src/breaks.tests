@@ -122,6 +122,7 @@ test "an old screen doesn't undo a later choice, or start another break" {
     late_change = Server.breaks.change_date(Edit.of(monday(1), monday(2)))
     expect bo.send(late_change) fails e and e.code == "changed_elsewhere"
     bo.send(Server.breaks.come_back())
+    not_away = "You're no longer on a break."
     expect bo.send(late_change) fails e and e.message == not_away
     expect bo.send(Server.breaks.come_back()) fails e and e.message == not_away
     expect di.send(Server.breaks.start(monday(1))) fails e and e.kind is :invalid

@@ -46,7 +46,7 @@ export mutation leave(edit db: State, edit tx: Tx) {
     db.ring.has(member) == (member != tx.user_id and (old db).ring.has(member))
   }
 
-  if not db.ring.has(tx.user_id) { fail calls.invalid("You're no longer in the ring.") }
+  access.check_may(db, tx.user_id, :leave)
   db.ring.remove(tx.user_id)
 }
 

@@ -40,7 +40,7 @@ export query overview(user: User, db: State, now: Now) -> Overview {
   }
 
   coming = weeks.this_and_next(now, db.time_zone)
-  is_away = db.ring.break_of(user.id) is not none
+  is_away = access.standing(db, user.id) is :away(_)
   Overview {
     monday: coming[0].monday,
     watcher: db.ring.watcher_of(user.id).map(id => name_of(db, id)),

@@ -7,10 +7,9 @@
 import server/backend { After, Staff, Tx }
 import server/members
 import server/password_reset
-import ./account
+import ./access
 import ./account { UserName }
 import ./account_mail
-import ./roles
 import ./roles { Role }
 import ./state { database, State }
 
@@ -44,8 +43,7 @@ export query list(staff: Staff) -> List<Person> {
     role: roles.with_rank(member.role),
     is_invited: member.invited,
     is_disabled: member.disabled,
-    may_change: member.role < staff.role
-      or (member.role == staff.role and staff.role >= Role.admin.rank() and member.id != staff.id),
+    may_change: access.may_change_account(staff, member),
   })
 }
 
@@ -61,7 +59,7 @@ data Invitation { name: UserName, email: Text, role: Role }
 
 Invitation is backend.Change {
   fn save(self, staff: Staff, edit db: State, edit tx: Tx) {
-    if @role is not :member { roles.check_at_least(staff.role, :admin) }
+    if @role is not :member { access.check_may_give_roles(staff) }
     member = password_reset.invite(edit tx, @email, members.as_staff(staff), database)
     members.set_role(edit tx, member.id, @role.rank(), members.as_staff(staff), database)
     db.names.put(member.id, @name)
@@ -84,7 +82,7 @@ export mutation set_role(
   id: Text,
   role: Role,
 ) -> List<Withdrawn> {
-  roles.check_at_least(staff.role, :admin)
+  access.check_may_give_roles(staff)
   demotes_admin = role is not :admin and is_accepted_admin(tx, id)
   members.set_role(edit tx, id, role.rank(), members.as_staff(staff), database)
   if demotes_admin { withdraw_staff_invitations(staff, edit db, edit tx) } else { [] }
@@ -112,13 +110,15 @@ export mutation set_disabled(
 }
 
 fn is_accepted_admin(tx: Tx, id: Str) -> Bool {
-  tx.members.get(id) is some(member) and not member.invited and member.role >= Role.admin.rank()
+  tx.members.get(id) is some(member)
+    and not member.invited
+    and roles.is_at_least(member.role, :admin)
 }
 
 // It doesn't matter who sent them, since an admin can raise the role in anyone's invitation.
 fn withdraw_staff_invitations(staff: Staff, edit db: State, edit tx: Tx) -> List<Withdrawn> {
   waiting = tx.members.list().items
-    .filter(member => member.invited and member.role >= Role.organizer.rank())
+    .filter(member => member.invited and roles.is_at_least(member.role, :organizer))
     .map(member => Withdrawn {
       id: member.id,
       name: account.name_of(db, member.id),

@@ -39,6 +39,17 @@ test "organizers can't give a role, or change their equals or an admin" with sce
   })
 }
 
+test "the menu is offered for lower ranks, and to an admin for other admins" with scenarios {
+  play(() => {
+    ((ann, _), _) = (invited("ann", :organizer), invited("bo", :organizer))
+    _ = (invited("cy"), invited("eve", :admin))
+    for (staff, names) in [(ann, "cy"), (signed_in("admin"), "ann bo cy eve")] {
+      offered = staff.send(Server.people.list()).filter(person => person.may_change)
+      expect offered.map(person => person.name).join(" ") == names
+    }
+  })
+}
+
 test "an admin can disable another, even the first, but not themselves" with scenarios {
   play(() => {
     ((ann, ann_id), first) = (invited("ann", :admin), signed_in("admin"))

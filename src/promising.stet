@@ -20,7 +20,7 @@ export mutation make(user: User, edit db: State, now: Now, monday: Date, words: 
     db.has_just_saved(old db, (user.id, monday), Promise { week: chosen, words })
   }
 
-  access.check_is_present(db, user)
+  access.check_may(db, user.id, :make_promise)
   week = week_to_promise_for(monday, now, db.time_zone)
     else fail calls.invalid("You can only make a promise for this week or the next.")
 

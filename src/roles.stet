@@ -1,7 +1,6 @@
 // Each account has one role, which is saved as its rank (`user.role`). An export that takes `Staff`
 // in place of `User` refuses anyone whose rank is below an organizer's. A role says nothing
 // about whether someone is in the ring.
-import calls
 
 pub type Role = member | organizer | admin
 
@@ -16,6 +15,4 @@ pub fn with_rank(rank: Int) -> Role {
   Role.all.filter(role => role.rank() <= rank).max_by(role => role.rank()) else :member
 }
 
-pub fn check_at_least(rank: Int, least: Role) {
-  if rank < least.rank() { fail calls.forbidden("You aren't allowed to do that.") }
-}
+pub fn is_at_least(rank: Int, least: Role) -> Bool { rank >= least.rank() }

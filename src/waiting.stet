@@ -1,6 +1,7 @@
 // Asking for a place in the ring, and an organizer's answer.
 import calls
 import server/backend { Staff, Tx }
+import ./access
 import ./account { name_of }
 import ./state { database, Request, State }
 
@@ -11,16 +12,13 @@ export mutation ask(edit db: State, edit tx: Tx, greeting: Greeting) {
   claim succeeds == not db.ring.has(tx.user_id)
   claim if succeeds { db.requests.has(tx.user_id) }
 
-  if db.ring.has(tx.user_id) { fail calls.invalid("You're already in the ring.") }
+  access.check_may(db, tx.user_id, :ask)
   asked_at = db.requests.get(tx.user_id)?.asked_at else tx.now
   db.requests.put(tx.user_id, Request { greeting, asked_at })
 }
 
 export mutation take_back(edit db: State, edit tx: Tx) {
-  if db.ring.has(tx.user_id) {
-    fail calls.invalid("You've already been admitted. You can leave from the ring's page.")
-  }
-
+  access.check_may(db, tx.user_id, :take_back)
   db.requests.remove(tx.user_id)
 }
 

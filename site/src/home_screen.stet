@@ -19,7 +19,7 @@ view HomeScreen() at "/" in Shell {
   match @me.standing {
     :outside => <AskForPlace/>
     :waiting => <Waiting is_organizer={@me.is_organizer}/>
-    :seated => <ThisWeek own_name={@me.name} overview={@overview}/>
+    :present => <ThisWeek own_name={@me.name} overview={@overview}/>
     :away(back_on) => <OnBreak back_on={back_on} overview={@overview}/>
   }
   if @me.standing is :outside | :waiting { <LeftBehind overview={@overview}/> }

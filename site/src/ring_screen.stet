@@ -35,7 +35,7 @@ view RingScreen() at "/ring" in Shell {
     </div>
   }
   match @me.standing {
-    :seated => <BreakOffer><LeaveButton is_away={false}/></BreakOffer>
+    :present => <BreakOffer><LeaveButton is_away={false}/></BreakOffer>
     :away(back_on) => <section>
       <div class="row">
         <p class="muted">"You're on a break until {monday_name(back_on)}."</p>

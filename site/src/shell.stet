@@ -18,7 +18,7 @@ pub view Shell(children: view()) in Layout {
       <a class="brand" href="/"><Icon name={icons.orbit}/>"The Check-In Ring"</a>
       <nav>
         <a href="/" aria-current={current("")}><Icon name={icons.calendar_check}/>"This week"</a>
-        if @me.standing is :seated | :away(_) or @me.is_organizer {
+        if @me.standing is :present | :away(_) or @me.is_organizer {
           <a href="/ring" aria-current={current("ring")}>
             <Icon name={icons.refresh_cw}/>"The ring"
           </a>
