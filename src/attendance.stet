@@ -5,7 +5,7 @@ import ./state { State }
 import ./weeks { Week }
 
 // This runs after every change, so it sees each way in which a break can end.
-pub fn record_changes(before: Ring, edit db: State, now: Moment) {
+pub fn record_ended_breaks(before: Ring, edit db: State, now: Moment) {
   if db.ring == before { return }
   for seat in before.seats {
     if seat.away is some(away) and db.ring.break_of(seat.member) is none {

@@ -40,7 +40,7 @@ export mutation start(edit db: State, edit tx: Tx, back_on: Date) {
 
   access.check_may(db, tx.user_id, :start_break)
   check_return_date(back_on, tx.now, db.time_zone)
-  db.ring.set_away(tx.user_id, back_on, tx.now)
+  db.ring.start_break(tx.user_id, back_on, tx.now)
 }
 
 // This is apart from `start`, so that a new date that arrives late can't send someone away again.
@@ -60,7 +60,7 @@ export mutation change_date(edit db: State, edit tx: Tx, change: Edit<Date>) -> 
   away = db.ring.break_of(tx.user_id) else never
   back_on = change.over(away.back_on)
   check_return_date(back_on, tx.now, db.time_zone)
-  db.ring.set_away(tx.user_id, back_on, tx.now)
+  db.ring.change_return_date(tx.user_id, back_on)
   back_on
 }
 

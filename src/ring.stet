@@ -241,13 +241,12 @@ fn Seat.count_whole_wait(edit self) {
   @set_aside = none
 }
 
-// Starts this member's break. If they're already away, only its date changes.
-pub fn Ring.set_away(edit self, member: Str, back_on: Date, now: Moment) {
-  proved require @has(member)
+pub fn Ring.start_break(edit self, member: Str, back_on: Date, now: Moment) {
+  proved require @is_present(member)
 
   claim never panics
   claim @has_same_places(old self)
-  claim @break_of(member) == Break { since: (old self).break_of(member)?.since else now, back_on }
+  claim @break_of(member) == Break { since: now, back_on }
   claim every other: Text {
     if other != member { @break_of(other) == (old self).break_of(other) }
   }
@@ -275,7 +274,30 @@ pub fn Ring.set_away(edit self, member: Str, back_on: Date, now: Moment) {
   at = @position(member) else never
   var seats = @seats
   if @link_from(at) is some(watched) { seats[watched].count_whole_wait() }
-  seats[at].away = Break { since: seats[at].away?.since else now, back_on }
+  seats[at].away = Break { since: now, back_on }
+  @seats = seats
+}
+
+pub fn Ring.change_return_date(edit self, member: Str, back_on: Date) {
+  proved require @break_of(member) is not none
+
+  claim never panics
+  claim @has_same_places(old self)
+  claim (old self).break_of(member) is some(was) and @break_of(member) == Break { ..was, back_on }
+  claim every other: Text {
+    if other != member { @break_of(other) == (old self).break_of(other) }
+  }
+
+  // No link or clock changes.
+  claim every other: Text {
+    @watcher_of(other) == (old self).watcher_of(other)
+      and @quiet_since(other) == (old self).quiet_since(other)
+      and @waiting_since(other) == (old self).waiting_since(other)
+  }
+
+  at = @position(member) else never
+  var seats = @seats
+  seats[at].away = Break { since: seats[at].away?.since else never, back_on }
   @seats = seats
 }
 
@@ -364,7 +386,7 @@ pub fn a_break_leaves_every_link_as_it_was(
   proved require ring.is_present(member)
   claim every other: Text { ring.watcher_of(other) == (old ring).watcher_of(other) }
 
-  ring.set_away(member, away.back_on, away.since)
+  ring.start_break(member, away.back_on, away.since)
   ring.bring_back(now, (returner, _) => returner == member)
 }
 

@@ -58,10 +58,10 @@ fn order(ring: Ring) -> Text { ring.seats.map(seat => seat.member).join(" ") }
 
 test "the links pass over those who are away, at either end of the list" {
   var ring = ring_of("ann:1 bo:2 cy:3 di:4")
-  for member in ["di", "ann"] { ring.set_away(member, next_monday, on_day(5)) }
+  for member in ["di", "ann"] { ring.start_break(member, next_monday, on_day(5)) }
   expect ring.watcher_of("bo") == "cy" and ring.watched_by("cy") == "bo"
   expect ring.watcher_of("ann") is none and ring.watched_by("ann") is none
-  ring.set_away("bo", next_monday, on_day(5))
+  ring.start_break("bo", next_monday, on_day(5))
   expect ring.watcher_of("cy") is none and ring.watched_by("cy") is none
   expect order(ring) == "ann bo cy di"
 }
@@ -69,7 +69,7 @@ test "the links pass over those who are away, at either end of the list" {
 test "a break closes up a link as leaving does, and a return moves only the returner's clock" {
   var ring = ring_of("ann:3 cy:1")
   ring.admit("bo", on_day(5))
-  ring.set_away("bo", next_monday, on_day(6))
+  ring.start_break("bo", next_monday, on_day(6))
   expect ring.quiet_since("cy") == on_day(1)
   ring.bring_back(on_day(16), (member, _) => member == "bo")
   expect ring == ring_of("ann:3 bo:15 cy:1")
@@ -78,12 +78,12 @@ test "a break closes up a link as leaving does, and a return moves only the retu
 test "a returner's clock counts from their last check-in, and never counts their breaks" {
   var ring = ring_of("ann:30 cy:1")
   ring.admit("bo", on_day(3))
-  ring.set_away("cy", next_monday, on_day(4))
-  ring.set_away("cy", next_monday, on_day(6))  // Choosing again doesn't restart the break.
+  ring.start_break("cy", next_monday, on_day(4))
+  ring.change_return_date("cy", next_monday)  // Choosing again doesn't restart the break.
   ring.bring_back(on_day(9), (_, _) => true)
   expect ring.quiet_since("cy") == on_day(6)
 
-  ring.set_away("cy", next_monday, on_day(10))
+  ring.start_break("cy", next_monday, on_day(10))
   ring.bring_back(on_day(12), (_, _) => true)
   ring.remove("bo")
   ring.admit("di", on_day(31))
@@ -93,10 +93,10 @@ test "a returner's clock counts from their last check-in, and never counts their
 
 test "a newcomer goes after anyone who is away in the quietest link, or first if all are away" {
   var ring = ring_of("ann:3 bo:1 cy:2")
-  ring.set_away("bo", next_monday, on_day(4))
+  ring.start_break("bo", next_monday, on_day(4))
   ring.admit("di", on_day(5))
   expect order(ring) == "ann bo di cy"
-  for member in ["ann", "di", "cy"] { ring.set_away(member, next_monday, on_day(6)) }
+  for member in ["ann", "di", "cy"] { ring.start_break(member, next_monday, on_day(6)) }
   ring.admit("ed", on_day(7))
   expect order(ring) == "ed ann bo di cy" and ring.watcher_of("ed") is none
 }

@@ -1,7 +1,6 @@
 // The server's routes.
 import server/backend
 import server/http
-import server/jobs
 import ./account
 import ./account_mail
 import ./breaks
@@ -9,12 +8,13 @@ import ./check_ins
 import ./circle
 import ./goals
 import ./home
+import ./hourly
 import ./journal
 import ./letters
 import ./people
 import ./promising
 import ./reset
-import ./state { database, State }
+import ./state { database }
 import ./time_zone
 import ./waiting
 
@@ -43,14 +43,7 @@ pub fn add(edit router: backend.Router) {
   router.background(() => account_mail.send_codes(database))
   router.background(() => account_mail.send_links(database))
   router.background(() => letters.send_all())
-  router.background(() => jobs.every(database, "greet the new week", 1h, begin_week))
-}
-
-// This runs every hour, since the club's time zone can change while the server is running. People
-// come back first, so that they get Monday's email even if the server starts late that day.
-fn begin_week(edit db: State, edit tx: backend.Tx) {
-  breaks.end_those_due(edit db, tx.now)
-  letters.greet_new_week(edit db, edit tx)
+  router.background(() => hourly.run())
 }
 
 // Says who sent each request.

@@ -67,7 +67,7 @@ pub State is saved_state.Stored {
   staff_role = Role.organizer.rank()  // The lowest rank for an export that takes `Staff`.
 
   fn add_to_change(before: State, edit after: State, edit tx: saved_state.Tx) {
-    attendance.record_changes(before.ring, edit after, tx.now)
+    attendance.record_ended_breaks(before.ring, edit after, tx.now)
     letters.announce_changes(before.ring, after.ring, edit tx)
   }
 

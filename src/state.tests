@@ -222,7 +222,11 @@ test "a newcomer goes directly before the person they'll watch, or first if all 
 fn rule_broken_by_break(user_id: Str, members: Str, days: Int = 7, since: Moment = later) -> Text? {
   rule_broken_by(user_id, organizer, later, members, current => {
     back_on = next_monday.plus_days(days) else never
-    if current.ring.has("bo") { current.ring.set_away("bo", back_on, since) }
+    if current.ring.is_present("bo") {
+      current.ring.start_break("bo", back_on, since)
+    } else if current.ring.has("bo") {
+      current.ring.change_return_date("bo", back_on)
+    }
   })
 }
 
