@@ -5,7 +5,7 @@ import server/scenarios { TestClient, wait }
 import ./check_ins
 import ./goals
 import ./helpers {
-  Exit, depart, enable, id_of, joined, links, monday, newest_promise, quartet, signed_in,
+  Exit, depart, enable, id_of, joined, links, monday, newest_promise, quartet, seated, signed_in,
   watched_promise,
 }
 import ./main { play }
@@ -64,6 +64,20 @@ test "someone with no goal and no open promise sees only the way in" {
       tab.click("Ask for a place")
       expect tab.texts(css("main")) == tab.texts(css(".doorstep"))
     }
+  })
+}
+
+test "asking for a place keeps what someone is typing about their goal" {
+  play(() => {
+    bo = seated("Bo")
+    _ = bo.send(Server.goals.set(Edit.of("", "Stay sober")))
+    bo.send(Server.circle.leave())
+    tab = bo.open_tab("/")
+    tab.click("Change goal")
+    tab.type("What are you working toward?", "Stay well")
+    tab.click("Ask for a place")
+    expect tab.is_visible("You're on the list")
+    expect tab.value("What are you working toward?") == "Stay well"
   })
 }
 

@@ -1,10 +1,16 @@
 // What someone sees until they're in the ring.
+import ../../src/account { Me }
 import ../../src/home { Overview }
 import ../../src/waiting
-import ./goal_line { OwnGoal }
-import ./own_promises { OwnPromise }
+import ./own_promises { WhileAbsent }
 
-pub view AskForPlace() {
+// This is one view, so that asking for a place doesn't close a form that's open below.
+pub view Doorstep(me: Me, overview: Overview) {
+  if me.standing is :waiting { <Waiting is_organizer={me.is_organizer}/> } else { <AskForPlace/> }
+  <LeftBehind overview={overview}/>
+}
+
+view AskForPlace() {
   <div class="card stack doorstep">
     <h1>"There's room for you in the ring"</h1>
     <p class="muted">
@@ -24,7 +30,7 @@ pub view AskForPlace() {
   </div>
 }
 
-pub view Waiting(is_organizer: Bool) {
+view Waiting(is_organizer: Bool) {
   <div class="card stack doorstep">
     <h1>"You're on the list"</h1>
     <p class="muted">
@@ -40,17 +46,14 @@ pub view Waiting(is_organizer: Bool) {
 }
 
 // What someone's next watcher would read, if there is anything.
-pub view LeftBehind(overview: Overview) {
+view LeftBehind(overview: Overview) {
   open = overview.promises.filter(card => card.mark is none)
 
   if not overview.goal.is_blank() or not open.is_empty() {
     <div class="stack left-behind" id="mine">
-      <h2>"Your goal and promises"</h2>
-      <p class="muted">
+      <WhileAbsent heading="Your goal and promises" goal={overview.goal} promises={open}>
         "Only you can read these for now. If you're admitted, your next watcher will read your goal and open promises."
-      </p>
-      <OwnGoal goal={overview.goal}/>
-      for card in open key card.subject.monday { <OwnPromise card={card} is_present={false}/> }
+      </WhileAbsent>
     </div>
   }
 }

@@ -1,7 +1,7 @@
 // The first screen, which depends on whether the user is in the ring.
 import ../../src/account
 import ../../src/home { Overview }
-import ./doorstep { AskForPlace, LeftBehind, Waiting }
+import ./doorstep { Doorstep }
 import ./goal_line { GoalLine, OwnGoal }
 import ./neighbors { Neighbors }
 import ./own_promises { OwnPromise }
@@ -17,12 +17,10 @@ view HomeScreen() at "/" in Shell {
   live overview = await Server.home.overview()
 
   match @me.standing {
-    :outside => <AskForPlace/>
-    :waiting => <Waiting is_organizer={@me.is_organizer}/>
+    :outside | :waiting => <Doorstep me={@me} overview={@overview}/>
     :present => <ThisWeek own_name={@me.name} overview={@overview}/>
     :away(back_on) => <OnBreak back_on={back_on} overview={@overview}/>
   }
-  if @me.standing is :outside | :waiting { <LeftBehind overview={@overview}/> }
 }
 
 view ThisWeek(own_name: Str, overview: Overview) {

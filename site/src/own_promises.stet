@@ -4,8 +4,18 @@ import editing { Draft }
 import icons { Icon }
 import widgets/dialog
 import ../../src/cards { Card, Subject }
+import ../../src/goals { Goal }
 import ../../src/promising { Outcome }
+import ./goal_line { OwnGoal }
 import ./promise_card { PromiseCard }
+
+// The goal and promises of someone who is away or outside the ring. `children` says who reads them.
+pub view WhileAbsent(heading: Str, goal: Goal, promises: List<Card>, children: view()) {
+  <h2>{heading}</h2>
+  <p class="muted">children()</p>
+  <OwnGoal goal={goal}/>
+  for card in promises key card.subject.monday { <OwnPromise card={card} is_present={false}/> }
+}
 
 pub view OwnPromise(card: Card, is_present: Bool = true) {
   live decision = calls.deciding_on(card.subject)

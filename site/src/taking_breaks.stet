@@ -6,8 +6,7 @@ import widgets/dialog
 import widgets/toasts
 import ../../src/breaks
 import ../../src/home { Overview }
-import ./goal_line { OwnGoal }
-import ./own_promises { OwnPromise }
+import ./own_promises { WhileAbsent }
 import ./week_names { date_range, monday_name }
 
 // `children` has any other buttons that belong beside this one.
@@ -83,12 +82,9 @@ pub view OnBreak(back_on: Date, overview: Overview) {
       <ReturnDateForm back_on={back_on}/>
     </div>
     <div class="stack" id="mine">
-      <h2>"Your promises"</h2>
-      <p class="muted">"While you're away, only you can read these and your goal."</p>
-      <OwnGoal goal={overview.goal}/>
-      for card in overview.promises key card.subject.monday {
-        <OwnPromise card={card} is_present={false}/>
-      }
+      <WhileAbsent heading="Your promises" goal={overview.goal} promises={overview.promises}>
+        "While you're away, only you can read these and your goal."
+      </WhileAbsent>
       if overview.promises.is_empty() { <p class="empty">"You have no open promises."</p> }
     </div>
   </div>
