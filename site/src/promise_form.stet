@@ -5,48 +5,60 @@ import ../../src/home { FreeWeek }
 import ../../src/promising
 import ./week_names { date_range }
 
-// The form is open while this week has no promise. After that, it waits behind a button. Once
-// someone has begun, it stays, whatever happens to the free weeks.
+type Stage = no_free_week | behind_button | open(Choice)
+
+// The week that the form would send. It's lost if it has ended, or has been given a promise, since
+// its author chose it.
+data Choice { monday: Date, is_lost: Bool }
+
+// Once its author has chosen a week, the form stays, whatever happens to the free weeks. Until then
+// it offers the soonest, and waits behind a button if this week already has a promise.
+fn stage_of(free_weeks: [FreeWeek], has_pressed_button: Bool, chosen_day: Int?) -> Stage {
+  if chosen_day is some(day) {
+    monday = Date.from_day_number(day)
+    return :open(Choice { monday, is_lost: not free_weeks.any(week => week.monday == monday) })
+  }
+
+  soonest = free_weeks.first() else return :no_free_week
+  if not has_pressed_button and not free_weeks.any(week => week.timing is :running) {
+    return :behind_button
+  }
+
+  :open(Choice { monday: soonest.monday, is_lost: false })
+}
+
 pub view NewPromise(free_weeks: List<FreeWeek>, watcher: Text?) {
-  var is_planning = false
+  // These are plain values, since Stet won't put typing back after a reload if a field changed a
+  // record or a variant. The day is the Monday that they picked, or that was offered when they
+  // began typing.
+  var has_pressed_button = false
+  var chosen_day: Int? = none
 
-  // The week that was chosen when they began typing, or that they've picked. Only they change it.
-  // It's a day number, since Stet won't put typing back after a reload if a field changed a record.
-  var meant: Int? = none
-
-  chosen = @meant.map(day => Date.from_day_number(day)) else free_weeks.first()?.monday else return
-
-  if @meant is not none or @is_planning or free_weeks.any(week => week.timing is :running) {
-    <PromiseForm
-      free_weeks={free_weeks}
-      chosen={chosen}
-      watcher={watcher}
-      on.choose={@meant = value.day_number()}
-      on.close={
-        @is_planning = false
-        @meant = none
-      }
-    />
-  } else {
-    <button class="ghost" on.click={@is_planning = true}>
+  match stage_of(free_weeks, @has_pressed_button, @chosen_day) {
+    :no_free_week => {}
+    :behind_button => <button class="ghost" on.click={@has_pressed_button = true}>
       <Icon name={icons.plus}/>"Plan next week"
     </button>
+    :open(choice) => <PromiseForm
+      free_weeks={free_weeks}
+      choice={choice}
+      watcher={watcher}
+      on.choose={@chosen_day = value.day_number()}
+      on.close={
+        @has_pressed_button = false
+        @chosen_day = none
+      }
+    />
   }
 }
 
 view PromiseForm(
   free_weeks: List<FreeWeek>,
-  chosen: Date,
+  choice: Choice,
   watcher: Text?,
   on.choose: Date,
   on.close,
 ) {
-  is_free = free_weeks.any(week => week.monday == chosen)
-
-  // A chosen week that's no longer free stays in the form, hidden, and the server refuses it. If
-  // its button went, a reload could put the words back with another week.
-  mondays = (free_weeks.map(week => week.monday) + if is_free { [] } else { [chosen] }).sorted()
-
   // allow(unchecked-edit): This only adds a promise, and suggests a week for it.
   <form
     class="card new-promise"
@@ -64,33 +76,11 @@ view PromiseForm(
           rows="3"
           required
           placeholder="One thing that's plainly done or not, such as “Run three times”"
-          on.input={on.choose(chosen)}
+          on.input={on.choose(choice.monday)}
         ></textarea>
       </label>
     </div>
-    <fieldset aria-label="Which week">
-      // Pressing the week that's already chosen picks it too, though that sends no change.
-      for monday in mondays key monday {
-        week = free_weeks.first_where(it => it.monday == monday)
-        <label hidden={week is none}>
-          <input
-            type="radio"
-            name="monday"
-            value="{monday}"
-            checked={monday == chosen}
-            on.change={on.choose(monday)}
-            on.click={if monday == chosen { on.choose(monday) }}
-          />
-          "{if week?.timing == :running { "This week" } else { "Next week" }}, {date_range(monday)}"
-        </label>
-      }
-    </fieldset>
-    if not is_free {
-      <p class="alert warning" role="alert">
-        "{date_range(chosen)} is over, or already has a promise. "
-        if free_weeks.is_empty() { "No other week is free yet." } else { "Pick another week." }
-      </p>
-    }
+    <WeekPicker free_weeks={free_weeks} choice={choice} on.choose={on.choose(value)}/>
     <small class="muted">
       if watcher is some(name) {
         "Only you and your watcher can read it. That's {name} now, and if it changes, your new watcher takes this over. You can reword it until they check in."
@@ -105,4 +95,36 @@ view PromiseForm(
       <button class="primary">"Make my promise"</button>
     </footer>
   </form>
+}
+
+view WeekPicker(free_weeks: List<FreeWeek>, choice: Choice, on.choose: Date) {
+  // A lost week stays in the form, hidden, and the server refuses it. If its button went, a reload
+  // could put the words back with another week.
+  mondays = (
+    free_weeks.map(week => week.monday) + if choice.is_lost { [choice.monday] } else { [] }
+  ).sorted()
+
+  <fieldset aria-label="Which week">
+    // Pressing the week that's already chosen picks it too, though that sends no change.
+    for monday in mondays key monday {
+      week = free_weeks.first_where(it => it.monday == monday)
+      <label hidden={week is none}>
+        <input
+          type="radio"
+          name="monday"
+          value="{monday}"
+          checked={monday == choice.monday}
+          on.change={on.choose(monday)}
+          on.click={if monday == choice.monday { on.choose(monday) }}
+        />
+        "{if week?.timing == :running { "This week" } else { "Next week" }}, {date_range(monday)}"
+      </label>
+    }
+  </fieldset>
+  if choice.is_lost {
+    <p class="alert warning" role="alert">
+      "{date_range(choice.monday)} is over, or already has a promise. "
+      if free_weeks.is_empty() { "No other week is free yet." } else { "Pick another week." }
+    </p>
+  }
 }
