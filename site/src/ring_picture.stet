@@ -11,6 +11,18 @@ const away_seat_radius = 16.0
 const away_offset = 28.0
 const degree = 3.141592653589793 / 180.0
 
+// A name is in a box, whose height is the line-height of `.name` in ring_picture.css.
+const name_gap = 14.0  // from the edge of its seat
+const name_height = 24.0
+const centered_name_width = 120.0
+
+// A seat that's this near the middle, from left to right, has its name above or below it.
+const centered_within = 30.0
+
+// A first name that's longer than `most_letters` is cut to `letters_when_cut`.
+const most_letters = 10
+const letters_when_cut = 8
+
 // With more members than this, the names are too small to read without zooming in.
 const most_without_zoom = 16
 
@@ -98,16 +110,6 @@ view Seat(member: Member, radius: F64, angle: F64, across: F64) {
   }
 
   (x, y) = point(distance, angle)
-  (name_x, name_y) = point(distance + size + 14.0, angle)
-  (is_left, is_right) = (x < -30.0, x > 30.0)
-  room = across - name_x.abs()
-  (name_start, name_width) = if is_left {
-    (-across, room)
-  } else if is_right {
-    (name_x, room)
-  } else {
-    (name_x - 60.0, 120.0)
-  }
 
   <g class="seat" class.me={member.is_me} class.away={is_away}>
     if member.back_on is some(monday) {
@@ -115,19 +117,44 @@ view Seat(member: Member, radius: F64, angle: F64, across: F64) {
     }
     <circle cx={x.round()} cy={y.round()} r={size}/>
     <text class="initial" x={x} y={y}>{first_letters(member.name.trim(), 1)}</text>
-    // Even a few letters can be too wide, and only HTML can shorten text to fit.
-    <foreignObject x={name_start} y={name_y - 12.0} width={name_width} height="24">
-      <div class="name" class.left={is_left} class.right={is_right}>
-        if member.is_me { "You" } else { {short_name(member.name)} }
-      </div>
-    </foreignObject>
+    <SeatName
+      name={if member.is_me { "You" } else { first_name(member.name) }}
+      side={side_of(x)}
+      at={point(distance + size + name_gap, angle)}
+      across={across}
+    />
   </g>
 }
 
-fn short_name(name: Str) -> Text {
-  first_name = name.trim().cut(' ').0
-  if first_name.char_count() <= 10 { first_name } else { "{first_letters(first_name, 8)}…" }
+// Which side of its seat a name is on. That's always away from the ring.
+type Side = left | centered | right
+
+fn side_of(x: F64) -> Side {
+  if x < -centered_within { :left } else if x > centered_within { :right } else { :centered }
 }
+
+// A name beside its seat has the room from `at` to the picture's edge. Even ten letters can be too
+// wide for that, and only HTML can measure them, so the style clips what doesn't fit.
+view SeatName(name: Str, side: Side, at: (F64, F64), across: F64) {
+  (x, y) = at
+  (start, width) = match side {
+    :left => (-across, across - x.abs())
+    :centered => (x - centered_name_width / 2.0, centered_name_width)
+    :right => (x, across - x.abs())
+  }
+
+  <foreignObject x={start} y={y - name_height / 2.0} width={width} height={name_height}>
+    <div class="name" class.left={side is :left} class.right={side is :right}>{name}</div>
+  </foreignObject>
+}
+
+// This chooses what the picture calls someone, however much room there is.
+fn first_name(name: Str) -> Text {
+  word = name.trim().cut(' ').0
+  if word.char_count() <= most_letters { word } else { "{first_letters(word, letters_when_cut)}…" }
+}
+
+expect first_name(" Maximilian Ruiz") == "Maximilian" and first_name("Christopher") == "Christop…"
 
 fn first_letters(name: Str, count: Int) -> Text {
   var letters = ""
